@@ -20,3 +20,12 @@ pub fn match_up(from: [Role], to: [Role]) -> List<Int> {
 
   matches
 }
+
+pub fn positions_of(roles: [Role], wanted: Role) -> List<Int> {
+  var positions = List<Int>()
+  for at, role in roles {
+    if role == wanted { positions.push(at) }
+  }
+
+  positions
+}

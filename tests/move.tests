@@ -1,0 +1,63 @@
+import reorder { Move }
+import ./pictures { describe, is_locked, is_selected }
+
+fn moved(picture: Str, wanted: Move) -> Text {
+  items = picture.char_list()
+  describe(reorder.move(items, (_, c) => is_selected(c), (_, c) => is_locked(c), wanted))
+}
+
+test "a selection moves to either end" {
+  expect moved("aBcDe", :to_start) == "BDace"
+  expect moved("aBcDe", :to_end) == "aceBD"
+}
+
+test "a gap is counted with the selected items still in the list" {
+  expect moved("AbcDeF", :drop(0)) == "ADFbce"
+  expect moved("AbcDeF", :drop(2)) == "bADFce"
+  expect moved("AbcDeF", :drop(3)) == "bcADFe"
+  expect moved("AbcDeF", :drop(4)) == "bcADFe"
+  expect moved("AbcDeF", :drop(6)) == "bceADF"
+}
+
+test "gathering leaves the first selected item where it is" {
+  expect moved("aBcDeF", :gather) == "aBDFce"
+  expect moved("aB1cD", :gather) == "aB1Dc"
+}
+
+test "items flow around the locked ones" {
+  expect moved("0a1BcD2", :to_start) == "0B1Dac2"
+  expect moved("0A1BcD2", :to_end) == "0c1ABD2"
+
+  // A has to come between b and c, and only the position before the lock is between them.
+  expect moved("Ab1c", :drop(3)) == "bA1c"
+}
+
+test "a move that changes nothing says so" {
+  expect moved("", :to_end) == "unchanged: nothing_selected"
+  expect moved("a1b", :drop(1)) == "unchanged: nothing_selected"
+  expect moved("AB1c", :to_start) == "unchanged: already_there"
+  expect moved("ABC", :to_end) == "unchanged: already_there"
+  expect moved("aBCd", :drop(each(1, 2, 3))) == "unchanged: already_there"
+}
+
+test "a move that is blocked says why" {
+  expect moved("0Ab", :to_start) == "blocked: locks_in_the_way"
+  expect moved("A1B", :gather) == "blocked: locks_in_the_way"
+  expect moved("aB1c", :drop(3)) == "blocked: locks_in_the_way"
+  expect moved("aB!", :to_start) == "blocked: selected_item_is_locked"
+}
+
+test "a gap that isn't in the list is refused" {
+  expect moved("aBc", :drop(each(-1, 4, Int.min_value(), Int.max_value())))
+    == "blocked: no_such_gap"
+}
+
+test "equal items can be told apart by their indexes" {
+  songs: List<Text> = ["intro", "theme", "waltz", "theme"]
+  outcome = reorder.move(songs, (at, _) => at == 3, (at, _) => at == 0, :to_start)
+  expect outcome == :moved(reorder.Reordered {
+    items: ["intro", "theme", "theme", "waltz"],
+    selection: [1],
+    new_index: [0, 2, 3, 1],
+  })
+}
