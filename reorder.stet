@@ -11,6 +11,10 @@ import ./layout
 import ./roles { Role, match_up }
 
 pub type Move =
+  // Each selected item passes the nearest item that is neither selected nor locked, if there is
+  // one. Up is toward index 0.
+  | nudge_up
+  | nudge_down
   | to_start
   | to_end
   // Gap 0 is before the first item, and gap `items.size` is after the last. Gaps are counted in the
@@ -86,16 +90,20 @@ table role_of(is_selected: Bool, is_locked: Bool) -> Role? {
 // Returns none if the move would leave everything where it is.
 fn layout_after(before: [Role], wanted: Move) -> List<Role>? {
   depths = layout.depths(before)
-  first = try depths.first()
-  depth = match wanted {
-    :to_start => 0
-    :to_end => before.count(role => role == :other)
-    :drop(gap) => before[..gap].count(role => role == :other)
-    :gather => first
-  }
-
-  new_depths = List.filled(depths.size, depth)
+  new_depths = depths_after(before, depths, wanted)
   if new_depths == depths { none } else { layout.at_depths(before, new_depths) }
+}
+
+fn depths_after(before: [Role], depths: [Int], wanted: Move) -> List<Int> {
+  deepest = before.count(role => role == :other)
+  match wanted {
+    :nudge_up => depths.map(depth => max(depth - 1, 0))
+    :nudge_down => depths.map(depth => min(depth + 1, deepest))
+    :to_start => List.filled(depths.size, 0)
+    :to_end => List.filled(depths.size, deepest)
+    :drop(gap) => List.filled(depths.size, before[..gap].count(role => role == :other))
+    :gather => depths.map(_ => depths[0])
+  }
 }
 
 fn rearrange<T: Copy>(items: [T], before: [Role], after: [Role]) -> Reordered<T> {

@@ -6,6 +6,28 @@ fn moved(picture: Str, wanted: Move) -> Text {
   describe(reorder.move(items, (_, c) => is_selected(c), (_, c) => is_locked(c), wanted))
 }
 
+test "a nudge takes each selected item past one other" {
+  expect moved("abCDeFg", :nudge_up) == "aCDbFeg"
+  expect moved("abCDeFg", :nudge_down) == "abeCDgF"
+}
+
+test "a nudge hops over locked items" {
+  expect moved("a12B", :nudge_up) == "B12a"
+  expect moved("A1Bc", :nudge_down) == "c1AB"
+}
+
+test "when part of a selection is at the end already, a nudge moves the rest" {
+  expect moved("AbC", :nudge_up) == "ACb"
+  expect moved("AbC1", :nudge_down) == "bAC1"
+}
+
+test "a nudge with nowhere to go says why" {
+  expect moved("ABc", :nudge_up) == "unchanged: already_there"
+  expect moved("aBC", :nudge_down) == "unchanged: already_there"
+  expect moved("1Ab", :nudge_up) == "blocked: locks_in_the_way"
+  expect moved("aB1C", :nudge_down) == "blocked: locks_in_the_way"
+}
+
 test "a selection moves to either end" {
   expect moved("aBcDe", :to_start) == "BDace"
   expect moved("aBcDe", :to_end) == "aceBD"
