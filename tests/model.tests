@@ -1,0 +1,120 @@
+// Compares the package with a slow, plain model, which shuffles the items themselves as a person
+// would. The model calls nothing of the package's.
+import reorder { Move, Outcome, Reordered }
+
+type Kind = plain | selected | locked | selected_and_locked
+
+// An item's id is unique, so that the model can search for where it went.
+data Item { id: Int, is_selected: Bool, is_locked: Bool }
+
+fn items_of(kinds: [Kind]) -> List<Item> {
+  List.filled_by(kinds.size, at => Item {
+    id: at,
+    is_selected: kinds[at] is :selected | :selected_and_locked,
+    is_locked: kinds[at] is :locked | :selected_and_locked,
+  })
+}
+
+// Returns every list of up to `longest` items.
+fn small_lists(longest: Int) -> List<List<Kind>> {
+  var lists: List<List<Kind>> = [[]], at = 0
+  while lists[at].size < longest {
+    for kind in Kind.all { lists.push(lists[at] + [kind]) }
+    at += 1
+  }
+
+  lists
+}
+
+// Includes a bad gap at each end.
+fn all_moves(size: Int) -> List<Move> {
+  fixed: List<Move> = [:nudge_up, :nudge_down, :to_start, :to_end, :gather]
+  fixed + List.filled_by(size + 3, at => Move.drop(at - 1))
+}
+
+fn selected(items: [Item]) -> List<Item> { items.filter(item => item.is_selected) }
+
+fn unselected(items: [Item]) -> List<Item> { items.filter(item => not item.is_selected) }
+
+fn selection_in(items: [Item]) -> List<Int> { selected(items).filter_map(item => items.find(item)) }
+
+fn nudged_up(items: [Item]) -> List<Item> {
+  var list = copy items
+  for at in 1..list.size {
+    if list[at].is_selected and not list[at - 1].is_selected { list.swap(at - 1, at) }
+  }
+
+  list
+}
+
+fn dropped(items: [Item], gap: Int) -> List<Item> {
+  unselected(items[..gap]) + selected(items) + unselected(items[gap..])
+}
+
+// Makes a move as if no item were locked.
+fn moved_freely(items: [Item], wanted: Move) -> List<Item> {
+  match wanted {
+    :nudge_up => nudged_up(items)
+    :nudge_down => nudged_up(items.reversed()).reversed()
+    :to_start => selected(items) + unselected(items)
+    :to_end => unselected(items) + selected(items)
+    :drop(gap) => dropped(items, gap)
+    :gather => dropped(items, selection_in(items)[0])
+  }
+}
+
+// Takes the locked items out of `moved`, and puts each back at the index that it had in `items`.
+fn with_locks_restored(items: [Item], moved: [Item]) -> List<Item> {
+  var list = moved.filter(item => not item.is_locked)
+  for at, item in items {
+    if item.is_locked { list.insert(at, item) }
+  }
+
+  list
+}
+
+fn reordered(items: [Item], moved: [Item]) -> Reordered<Item> {
+  Reordered {
+    items: moved,
+    selection: selection_in(moved),
+    new_index: items.filter_map(item => moved.find(item)),
+  }
+}
+
+fn model_move(items: [Item], wanted: Move) -> Outcome<Reordered<Item>> {
+  if wanted is :drop(gap) and (gap < 0 or gap > items.size) { return :blocked(:no_such_gap) }
+  if selected(items).any(item => item.is_locked) { return :blocked(:selected_item_is_locked) }
+  if selected(items).is_empty() { return :unchanged(:nothing_selected) }
+
+  free = items.filter(item => not item.is_locked)
+  among_free: Move = match wanted {
+    :drop(gap) => :drop(items[..gap].count(item => not item.is_locked))
+    else => wanted
+  }
+
+  moved = with_locks_restored(items, moved_freely(free, among_free))
+  if moved != items { return :moved(reordered(items, moved)) }
+  if moved_freely(items, wanted) != items { return :blocked(:locks_in_the_way) }
+  :unchanged(:already_there)
+}
+
+fn check_moves(kinds: [Kind]) {
+  items = items_of(kinds)
+  for wanted in all_moves(items.size) {
+    outcome =
+      reorder.move(items, (_, item) => item.is_selected, (_, item) => item.is_locked, wanted)
+    expect outcome == model_move(items, wanted)
+  }
+}
+
+test "every move of every short list matches the model" {
+  for kinds in small_lists(6) { check_moves(kinds) }
+}
+
+// One item that's both selected and locked blocks a whole move, so a long list would seldom move if
+// it could have those. The short lists cover them.
+type Movable = Kind where it != :selected_and_locked
+
+test "every move of a longer list matches the model" (kinds: List<Movable>) {
+  check_moves(kinds.map(kind => kind))
+}
