@@ -38,3 +38,10 @@ pub fn at_depths(roles: [Role], wanted: [Int]) -> List<Role> {
 pub fn unlocked(roles: [Role]) -> List<Role> {
   roles.map(role => if role == :locked { Role.other } else { role })
 }
+
+// Returns a layout with one run of selected items, and this many others on each side of it.
+pub fn block(others_before: Int, selected: Int, others_after: Int) -> List<Role> {
+  List.filled(others_before, Role.other)
+    + List.filled(selected, Role.selected)
+    + List.filled(others_after, Role.other)
+}

@@ -44,6 +44,20 @@ pub data Reordered<T> {
   new_index: List<Int>,
 }
 
+// An index in one of the two lists.
+pub type Place = source(Int) | target(Int)
+
+pub data Exchanged<T> { source: Side<T>, target: Side<T> }
+
+// What became of one of the two lists.
+pub data Side<T> {
+  items: List<T>,
+  // The indexes of the items that came from the other list, in ascending order.
+  selection: List<Int>,
+  // The item that was at index `i` of this list is now at `new_place[i]`.
+  new_place: List<Place>,
+}
+
 // Moves the selected items within their list. Locked items keep their indexes, and the rest flow
 // around them.
 pub fn move<T: Copy>(
@@ -63,6 +77,27 @@ pub fn move<T: Copy>(
   } else {
     :blocked(:locks_in_the_way)
   }
+}
+
+// Moves the selected items of `source` into a gap of `target`, which has to be a different list.
+// Locked items can't leave, but like any others they shift as one list closes up and the other
+// opens.
+pub fn transfer<T: Copy>(
+  source: [T],
+  is_selected: fn(Int, T) -> Bool,
+  is_locked: fn(Int, T) -> Bool,
+  target: [T],
+  gap: Int,
+) -> Outcome<Exchanged<T>> {
+  if not (0 <= gap <= target.size) { return :blocked(:no_such_gap) }
+  found = read_roles(source, is_selected, is_locked) else return :blocked(:selected_item_is_locked)
+  leaving = found.count(role => role == :selected)
+  if leaving == 0 { return :unchanged(:nothing_selected) }
+
+  staying = source.size - leaving
+  before = layout.unlocked(found) + List.filled(target.size, Role.other)
+  after = layout.block(staying + gap, leaving, target.size - gap)
+  :moved(exchange(source, target, before, after, staying))
 }
 
 // Returns none if an item is both selected and locked.
@@ -109,7 +144,34 @@ fn depths_after(before: [Role], depths: [Int], wanted: Move) -> List<Int> {
 fn rearrange<T: Copy>(items: [T], before: [Role], after: [Role]) -> Reordered<T> {
   Reordered {
     items: match_up(after, before).map(from => items[from]),
-    selection: roles.positions_of(after, :selected),
+    selection: roles.selection_in(after),
     new_index: match_up(before, after),
   }
+}
+
+// Rearranges the two lists as if they were joined end to end, and cuts the result at `split`.
+fn exchange<T: Copy>(
+  source: [T],
+  target: [T],
+  before: [Role],
+  after: [Role],
+  split: Int,
+) -> Exchanged<T> {
+  var items = match_up(after, before).map(from => {
+    if from < source.size { source[from] } else { target[from - source.size] }
+  })
+
+  var places = match_up(before, after).map(to => place_of(to, split))
+  target_side = Side {
+    items: items.split_off(split),
+    selection: roles.selection_in(after[split..]),
+    new_place: places.split_off(source.size),
+  }
+
+  source_side = Side { items, selection: roles.selection_in(after[..split]), new_place: places }
+  Exchanged { source: source_side, target: target_side }
+}
+
+fn place_of(joined_index: Int, split: Int) -> Place {
+  if joined_index < split { :source(joined_index) } else { :target(joined_index - split) }
 }

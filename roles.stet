@@ -21,10 +21,10 @@ pub fn match_up(from: [Role], to: [Role]) -> List<Int> {
   matches
 }
 
-pub fn positions_of(roles: [Role], wanted: Role) -> List<Int> {
+pub fn selection_in(roles: [Role]) -> List<Int> {
   var positions = List<Int>()
   for at, role in roles {
-    if role == wanted { positions.push(at) }
+    if role == :selected { positions.push(at) }
   }
 
   positions

@@ -1,15 +1,15 @@
 // Compares the package with a slow, plain model, which shuffles the items themselves as a person
 // would. The model calls nothing of the package's.
-import reorder { Move, Outcome, Reordered }
+import reorder { Exchanged, Move, Outcome, Place, Reordered, Side }
 
 type Kind = plain | selected | locked | selected_and_locked
 
 // An item's id is unique, so that the model can search for where it went.
 data Item { id: Int, is_selected: Bool, is_locked: Bool }
 
-fn items_of(kinds: [Kind]) -> List<Item> {
+fn items_of(kinds: [Kind], first_id: Int = 0) -> List<Item> {
   List.filled_by(kinds.size, at => Item {
-    id: at,
+    id: first_id + at,
     is_selected: kinds[at] is :selected | :selected_and_locked,
     is_locked: kinds[at] is :locked | :selected_and_locked,
   })
@@ -117,4 +117,66 @@ type Movable = Kind where it != :selected_and_locked
 
 test "every move of a longer list matches the model" (kinds: List<Movable>) {
   check_moves(kinds.map(kind => kind))
+}
+
+fn exchanged(
+  source: [Item],
+  target: [Item],
+  new_source: [Item],
+  new_target: [Item],
+) -> Exchanged<Item> {
+  Exchanged {
+    source: Side {
+      items: new_source,
+      selection: selection_in(new_source),
+      new_place: source.map(item => place_in(new_source, new_target, item)),
+    },
+    target: Side {
+      items: new_target,
+      selection: selection_in(new_target),
+      new_place: target.map(item => place_in(new_source, new_target, item)),
+    },
+  }
+}
+
+fn place_in(source: [Item], target: [Item], item: Item) -> Place {
+  if source.find(item) is some(at) { return :source(at) }
+  :target(target.find(item) else panic("the model lost an item"))
+}
+
+fn model_transfer(source: [Item], target: [Item], gap: Int) -> Outcome<Exchanged<Item>> {
+  if gap < 0 or gap > target.size { return :blocked(:no_such_gap) }
+  if selected(source).any(item => item.is_locked) { return :blocked(:selected_item_is_locked) }
+  if selected(source).is_empty() { return :unchanged(:nothing_selected) }
+
+  new_target = target[..gap] + selected(source) + target[gap..]
+  :moved(exchanged(source, target, unselected(source), new_target))
+}
+
+fn check_transfers(kinds: [Kind], target_size: Int) {
+  source = items_of(kinds)
+  target = items_of(List.filled(target_size, Kind.plain), source.size)
+  for gap in -1..=target_size + 1 {
+    outcome = reorder.transfer(
+      source,
+      (_, item) => item.is_selected,
+      (_, item) => item.is_locked,
+      target,
+      gap,
+    )
+    expect outcome == model_transfer(source, target, gap)
+  }
+}
+
+test "every transfer between short lists matches the model" {
+  for kinds in small_lists(5) {
+    for target_size in 0..=3 { check_transfers(kinds, target_size) }
+  }
+}
+
+test "every transfer between longer lists matches the model" (
+  kinds: List<Movable>,
+  target_size: u8,
+) {
+  check_transfers(kinds.map(kind => kind), target_size % 32)
 }

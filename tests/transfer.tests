@@ -1,0 +1,44 @@
+import reorder { Exchanged, Side }
+import ./pictures { describe_both, is_locked, is_selected }
+
+fn transferred(source: Str, target: Str, gap: Int) -> Text {
+  describe_both(
+    reorder.transfer(
+      source.char_list(),
+      (_, c) => is_selected(c),
+      (_, c) => is_locked(c),
+      target.char_list(),
+      gap,
+    )
+  )
+}
+
+test "the selection lands in the gap, in order" {
+  expect transferred("aBcD", "xy", 0) == "ac/BDxy"
+  expect transferred("aBcD", "xy", 1) == "ac/xBDy"
+  expect transferred("aBcD", "xy", 2) == "ac/xyBD"
+  expect transferred("AB", "", 0) == "/AB"
+}
+
+test "locked items stay in their lists, and shift like any others" {
+  expect transferred("Ab1c", "2x", 0) == "b1c/A2x"
+}
+
+test "a transfer that can't be made says why" {
+  expect transferred("ab", "xy", 1) == "unchanged: nothing_selected"
+  expect transferred("A!", "xy", 1) == "blocked: selected_item_is_locked"
+  expect transferred("Ab", "xy", each(-1, 3, Int.min_value(), Int.max_value()))
+    == "blocked: no_such_gap"
+}
+
+test "the items of both lists are mapped to their new places" {
+  outcome = reorder.transfer([10, 11, 12], (at, _) => at == 1, (_, _) => false, [20, 21], 1)
+  expect outcome == :moved(Exchanged {
+    source: Side {
+      items: [10, 12],
+      selection: [],
+      new_place: [:source(0), :target(1), :source(1)],
+    },
+    target: Side { items: [20, 11, 21], selection: [1], new_place: [:target(0), :target(2)] },
+  })
+}
