@@ -45,3 +45,37 @@ pub fn block(others_before: Int, selected: Int, others_after: Int) -> List<Role>
     + List.filled(selected, Role.selected)
     + List.filled(others_after, Role.other)
 }
+
+// Returns the roles that a list's items have when it is the second list in a swap.
+pub fn as_partners(roles: [Role]) -> List<Role> {
+  roles.map(role => if role == :selected { Role.partner } else { Role.other })
+}
+
+// Returns the layout in which the selected items and their partners have traded places, given how
+// many there are of each. It leaves out the locked items.
+pub fn traded(roles: [Role], selected: Int, partners: Int) -> List<Role> {
+  var layout = List<Role>(), selected_seen = 0, partners_seen = 0
+  layout.reserve(roles.size)
+  for role in roles {
+    match role {
+      :selected => {
+        layout.grow_by(share(selected_seen, selected, partners), :partner)
+        selected_seen += 1
+      }
+      :partner => {
+        layout.grow_by(share(partners_seen, partners, selected), :selected)
+        partners_seen += 1
+      }
+      :other => layout.push(:other)
+      :locked => {}
+    }
+  }
+
+  layout
+}
+
+// How many of the arriving items go to the vacated place with this number, counting from 0. Each
+// place gets one while they last, and the last place gets all that remain.
+fn share(place: Int, places: Int, arriving: Int) -> Int {
+  if place >= arriving { 0 } else if place == places - 1 { arriving - place } else { 1 }
+}

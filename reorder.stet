@@ -8,7 +8,7 @@
 pub module
 
 import ./layout
-import ./roles { Role, match_up }
+import ./roles { Role, match_up, positions_of }
 
 pub type Move =
   // Each selected item passes the nearest item that is neither selected nor locked, if there is
@@ -35,6 +35,8 @@ pub type Blocked =
   | selected_item_is_locked
   // Nothing could move, though something would have if no item were locked.
   | locks_in_the_way
+  // Only one side of a swap has any items.
+  | nothing_to_swap_with
 
 pub data Reordered<T> {
   items: List<T>,
@@ -100,6 +102,35 @@ pub fn transfer<T: Copy>(
   :moved(exchange(source, target, before, after, staying))
 }
 
+// The selected items of two different lists trade places, first with first, second with second and
+// so on. If one list has more of them, its extra ones follow the last that got a place, and their
+// old places close up. Locked items can't leave their lists, but may shift when that happens.
+pub fn swap_between<T: Copy>(
+  source: [T],
+  target: [T],
+  is_selected: fn(Place, T) -> Bool,
+  is_locked: fn(Place, T) -> Bool,
+) -> Outcome<Exchanged<T>> {
+  in_source = read_roles(
+    source,
+    (at, item) => is_selected(:source(at), item),
+    (at, item) => is_locked(:source(at), item),
+  ) else return :blocked(:selected_item_is_locked)
+  in_target = read_roles(
+    target,
+    (at, item) => is_selected(:target(at), item),
+    (at, item) => is_locked(:target(at), item),
+  ) else return :blocked(:selected_item_is_locked)
+  selected = in_source.count(role => role == :selected)
+  partners = in_target.count(role => role == :selected)
+  if selected == 0 and partners == 0 { return :unchanged(:nothing_selected) }
+  if selected == 0 or partners == 0 { return :blocked(:nothing_to_swap_with) }
+
+  before = layout.unlocked(in_source) + layout.as_partners(in_target)
+  after = layout.traded(before, selected, partners)
+  :moved(exchange(source, target, before, after, source.size - selected + partners))
+}
+
 // Returns none if an item is both selected and locked.
 fn read_roles<T>(
   items: [T],
@@ -144,7 +175,7 @@ fn depths_after(before: [Role], depths: [Int], wanted: Move) -> List<Int> {
 fn rearrange<T: Copy>(items: [T], before: [Role], after: [Role]) -> Reordered<T> {
   Reordered {
     items: match_up(after, before).map(from => items[from]),
-    selection: roles.selection_in(after),
+    selection: positions_of(after, :selected),
     new_index: match_up(before, after),
   }
 }
@@ -164,11 +195,11 @@ fn exchange<T: Copy>(
   var places = match_up(before, after).map(to => place_of(to, split))
   target_side = Side {
     items: items.split_off(split),
-    selection: roles.selection_in(after[split..]),
+    selection: positions_of(after[split..], :selected),
     new_place: places.split_off(source.size),
   }
 
-  source_side = Side { items, selection: roles.selection_in(after[..split]), new_place: places }
+  source_side = Side { items, selection: positions_of(after[..split], :partner), new_place: places }
   Exchanged { source: source_side, target: target_side }
 }
 

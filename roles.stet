@@ -3,7 +3,8 @@
 // second stage, which is here, hands each role's new positions to its items in order. So whatever a
 // layout says, items with the same role can't overtake each other.
 
-pub type Role = selected | other | locked
+// In a swap, the partners are the items that the selected ones trade places with.
+pub type Role = selected | partner | other | locked
 
 // For each position in `from`, returns its position in `to`. The first item of a role gets the
 // first position that has that role, the second gets the second, and so on. The two lists have to
@@ -21,10 +22,10 @@ pub fn match_up(from: [Role], to: [Role]) -> List<Int> {
   matches
 }
 
-pub fn selection_in(roles: [Role]) -> List<Int> {
+pub fn positions_of(roles: [Role], wanted: Role) -> List<Int> {
   var positions = List<Int>()
   for at, role in roles {
-    if role == :selected { positions.push(at) }
+    if role == wanted { positions.push(at) }
   }
 
   positions

@@ -180,3 +180,47 @@ test "every transfer between longer lists matches the model" (
 ) {
   check_transfers(kinds.map(kind => kind), target_size % 32)
 }
+
+// Returns what takes the place of each item in `leaving`.
+fn replacements(leaving: [Item], arriving: [Item]) -> Map<Int, List<Item>> {
+  var by_id = Map.of(leaving, item => (item.id, List<Item>()))
+  for at, item in arriving { by_id[leaving[min(at, leaving.size - 1)].id].push(item) }
+  by_id
+}
+
+fn replaced(items: [Item], leaving: [Item], arriving: [Item]) -> List<Item> {
+  by_id = replacements(leaving, arriving)
+  items.flat_map(item => by_id.get(item.id) else [item])
+}
+
+fn model_swap_between(source: [Item], target: [Item]) -> Outcome<Exchanged<Item>> {
+  ours = selected(source)
+  theirs = selected(target)
+  if (ours + theirs).any(item => item.is_locked) { return :blocked(:selected_item_is_locked) }
+  if ours.is_empty() and theirs.is_empty() { return :unchanged(:nothing_selected) }
+  if ours.is_empty() or theirs.is_empty() { return :blocked(:nothing_to_swap_with) }
+
+  :moved(exchanged(source, target, replaced(source, ours, theirs), replaced(target, theirs, ours)))
+}
+
+fn check_swap_between(source_kinds: [Kind], target_kinds: [Kind]) {
+  source = items_of(source_kinds)
+  target = items_of(target_kinds, source.size)
+  outcome =
+    reorder.swap_between(source, target, (_, item) => item.is_selected, (_, item) => item.is_locked)
+  expect outcome == model_swap_between(source, target)
+}
+
+test "every swap between short lists matches the model" {
+  lists = small_lists(4)
+  for source in lists {
+    for target in lists { check_swap_between(source, target) }
+  }
+}
+
+test "a swap between longer lists matches the model" (
+  source: List<Movable>,
+  target: List<Movable>,
+) {
+  check_swap_between(source.map(kind => kind), target.map(kind => kind))
+}

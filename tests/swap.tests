@@ -1,0 +1,43 @@
+import reorder { Exchanged, Side }
+import ./pictures { describe_both, is_locked, is_selected }
+
+fn swapped_between(source: Str, target: Str) -> Text {
+  describe_both(
+    reorder.swap_between(
+      source.char_list(),
+      target.char_list(),
+      (_, c) => is_selected(c),
+      (_, c) => is_locked(c),
+    )
+  )
+}
+
+test "selections of one size trade places between lists, and nothing else moves" {
+  expect swapped_between("Ab1C", "wXY2") == "Xb1Y/wAC2"
+}
+
+test "a larger selection's extra items follow the last one that got a place" {
+  expect swapped_between("aBc", "XwYZ1") == "aXYZc/Bw1"
+  expect swapped_between("AbCdE", "XwYv") == "XbYd/AwCEv"
+}
+
+test "a swap between lists that can't be made says why" {
+  expect swapped_between("ab", "") == "unchanged: nothing_selected"
+  expect swapped_between("Ab", "xy") == "blocked: nothing_to_swap_with"
+  expect swapped_between("ab", "Xy") == "blocked: nothing_to_swap_with"
+  expect swapped_between("A!", "Xy") == "blocked: selected_item_is_locked"
+  expect swapped_between("Ab", "X!") == "blocked: selected_item_is_locked"
+}
+
+test "the tests of a swap are told which list an item is in" {
+  outcome = reorder.swap_between(
+    [10, 11],
+    [20, 21],
+    (place, _) => place is :source(0) | :target(1),
+    (place, _) => place is :source(1) | :target(0),
+  )
+  expect outcome == :moved(Exchanged {
+    source: Side { items: [21, 11], selection: [0], new_place: [:target(1), :source(1)] },
+    target: Side { items: [20, 10], selection: [1], new_place: [:target(0), :source(0)] },
+  })
+}
