@@ -51,6 +51,19 @@ pub fn as_partners(roles: [Role]) -> List<Role> {
   roles.map(role => if role == :selected { Role.partner } else { Role.other })
 }
 
+// Combines two selections of one list, making the second the partners of the first. Returns none if
+// an item is in both.
+pub fn paired(ours: [Role], theirs: [Role]) -> List<Role>? {
+  var roles = copy ours
+  for at, role in theirs {
+    if role != :selected { continue }
+    if ours[at] == :selected { return none }
+    roles[at] = :partner
+  }
+
+  roles
+}
+
 // Returns the layout in which the selected items and their partners have traded places, given how
 // many there are of each. It leaves out the locked items.
 pub fn traded(roles: [Role], selected: Int, partners: Int) -> List<Role> {
@@ -78,4 +91,20 @@ pub fn traded(roles: [Role], selected: Int, partners: Int) -> List<Role> {
 // place gets one while they last, and the last place gets all that remain.
 fn share(place: Int, places: Int, arriving: Int) -> Int {
   if place >= arriving { 0 } else if place == places - 1 { arriving - place } else { 1 }
+}
+
+// Keeps the locks where `roles` has them, and fills the remaining positions from `free`.
+pub fn around_locks(roles: [Role], free: [Role]) -> List<Role> {
+  var layout = List<Role>(), used = 0
+  layout.reserve(roles.size)
+  for role in roles {
+    if role == :locked {
+      layout.push(:locked)
+    } else {
+      layout.push(free[used])
+      used += 1
+    }
+  }
+
+  layout
 }

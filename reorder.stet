@@ -37,6 +37,8 @@ pub type Blocked =
   | locks_in_the_way
   // Only one side of a swap has any items.
   | nothing_to_swap_with
+  // An item is on both sides of a swap.
+  | selections_overlap
 
 pub data Reordered<T> {
   items: List<T>,
@@ -79,6 +81,27 @@ pub fn move<T: Copy>(
   } else {
     :blocked(:locks_in_the_way)
   }
+}
+
+// The selected items trade places with their partners in the same list, first with first, second
+// with second and so on. If there are more of one kind, the extra ones follow the last that got a
+// place, and their old places close up. Locked items keep their indexes.
+pub fn swap_within<T: Copy>(
+  items: [T],
+  is_selected: fn(Int, T) -> Bool,
+  is_partner: fn(Int, T) -> Bool,
+  is_locked: fn(Int, T) -> Bool,
+) -> Outcome<Reordered<T>> {
+  ours = read_roles(items, is_selected, is_locked) else return :blocked(:selected_item_is_locked)
+  theirs = read_roles(items, is_partner, is_locked) else return :blocked(:selected_item_is_locked)
+  before = layout.paired(ours, theirs) else return :blocked(:selections_overlap)
+  selected = before.count(role => role == :selected)
+  partners = before.count(role => role == :partner)
+  if selected == 0 and partners == 0 { return :unchanged(:nothing_selected) }
+  if selected == 0 or partners == 0 { return :blocked(:nothing_to_swap_with) }
+
+  after = layout.around_locks(before, layout.traded(before, selected, partners))
+  :moved(rearrange(items, before, after))
 }
 
 // Moves the selected items of `source` into a gap of `target`, which has to be a different list.

@@ -224,3 +224,40 @@ test "a swap between longer lists matches the model" (
 ) {
   check_swap_between(source.map(kind => kind), target.map(kind => kind))
 }
+
+fn model_swap_within(items: [Item], theirs: [Item]) -> Outcome<Reordered<Item>> {
+  ours = selected(items)
+  if (ours + theirs).any(item => item.is_locked) { return :blocked(:selected_item_is_locked) }
+  if ours.any(item => theirs.has(item)) { return :blocked(:selections_overlap) }
+  if ours.is_empty() and theirs.is_empty() { return :unchanged(:nothing_selected) }
+  if ours.is_empty() or theirs.is_empty() { return :blocked(:nothing_to_swap_with) }
+
+  for_ours = replacements(ours, theirs)
+  for_theirs = replacements(theirs, ours)
+  moved = items.flat_map(item => for_ours.get(item.id) else for_theirs.get(item.id) else [item])
+  :moved(reordered(items, with_locks_restored(items, moved)))
+}
+
+fn check_swap_within(items: [Item], partners: [Item]) {
+  outcome = reorder.swap_within(
+    items,
+    (_, item) => item.is_selected,
+    (_, item) => partners.has(item),
+    (_, item) => item.is_locked,
+  )
+  expect outcome == model_swap_within(items, partners)
+}
+
+test "every swap within a short list matches the model" {
+  for kinds in small_lists(5) {
+    items = items_of(kinds)
+    for subset in 0..(1 << items.size) {
+      check_swap_within(items, items.filter(item => ((subset >> item.id) & 1) == 1))
+    }
+  }
+}
+
+test "a swap within a longer list matches the model" (rows: List<(Movable, Bool)>) {
+  items = items_of(rows.map(row => row.0))
+  check_swap_within(items, items.filter(item => rows[item.id] == (:plain, true)))
+}

@@ -1,5 +1,5 @@
 import reorder { Exchanged, Side }
-import ./pictures { describe_both, is_locked, is_selected }
+import ./pictures { describe, describe_both, is_locked, is_selected }
 
 fn swapped_between(source: Str, target: Str) -> Text {
   describe_both(
@@ -40,4 +40,35 @@ test "the tests of a swap are told which list an item is in" {
     source: Side { items: [21, 11], selection: [0], new_place: [:target(1), :source(1)] },
     target: Side { items: [20, 10], selection: [1], new_place: [:target(0), :source(0)] },
   })
+}
+
+// `selected` and `partners` list the items on each side of the swap.
+fn swapped_within(picture: Str, selected: Str, partners: Str) -> Text {
+  describe(
+    reorder.swap_within(
+      picture.char_list(),
+      (_, c) => selected.contains("{c}"),
+      (_, c) => partners.contains("{c}"),
+      (_, c) => is_locked(c),
+    )
+  )
+}
+
+test "selections of one size trade places within a list, and nothing else moves" {
+  expect swapped_within("AmB1XnY", "AB", "XY") == "XmY1AnB"
+  expect swapped_within("AXYB", "AB", "XY") == "XABY"
+}
+
+test "selections of different sizes swap around locked items" {
+  expect swapped_within("ABCmX", "ABC", "X") == "XmABC"
+  expect swapped_within("AB1CmX2n", "ABC", "X") == "Xm1ABC2n"
+}
+
+test "a swap within a list that can't be made says why" {
+  expect swapped_within("ab", "", "") == "unchanged: nothing_selected"
+  expect swapped_within("Ab", "A", "") == "blocked: nothing_to_swap_with"
+  expect swapped_within("aX", "", "X") == "blocked: nothing_to_swap_with"
+  expect swapped_within("ABX", "AB", "BX") == "blocked: selections_overlap"
+  expect swapped_within("A1", "A", "1") == "blocked: selected_item_is_locked"
+  expect swapped_within("1X", "1", "X") == "blocked: selected_item_is_locked"
 }
