@@ -7,14 +7,32 @@
 pub type Role = selected | partner | other | locked
 
 // For each position in `from`, returns its position in `to`. The first item of a role gets the
-// first position that has that role, the second gets the second, and so on. The two lists have to
-// have the same number of each role.
+// first position that has that role, the second gets the second, and so on.
 pub fn match_up(from: [Role], to: [Role]) -> List<Int> {
+  proved require same_counts(from, to)
+  claim is_matching(from, to, result)
+  claim never panics
+  claim terminates
+
   var matches = List<Int>(), search_from = List.filled(Role.all.size, 0)
   matches.reserve(from.size)
-  for role in from {
+  for at, role in from {
+    invariant matches.size == at and search_from.size == Role.all.size
+    invariant every i in 0..at { is_match(from, i, to, matches[i]) }
+    invariant every each: Role {
+      0 <= search_from[Int(each)] <= to.size
+        and to[..search_from[Int(each)]].count_of(each) == from[..at].count_of(each)
+    }
+
+    proof counts_grow(from, role, at, from.size)
     var found = search_from[Int(role)]
-    while to[found] != role { found += 1 }
+    while to[found] != role {
+      invariant 0 <= found < to.size and to[..found].count_of(role) == from[..at].count_of(role)
+      decreases to.size - found
+
+      found += 1
+    }
+
     matches.push(found)
     search_from[Int(role)] = found + 1
   }
@@ -23,10 +41,77 @@ pub fn match_up(from: [Role], to: [Role]) -> List<Int> {
 }
 
 pub fn positions_of(roles: [Role], wanted: Role) -> List<Int> {
+  claim lists_positions(roles, wanted, result)
+
   var positions = List<Int>()
   for at, role in roles {
+    invariant lists_positions(roles[..at], wanted, positions)
+
     if role == wanted { positions.push(at) }
   }
 
   positions
+}
+
+pub spec fn same_counts(a: [Role], b: [Role]) -> Bool {
+  a.size == b.size and every role: Role { a.count_of(role) == b.count_of(role) }
+}
+
+// The two positions have the same role, and have as many of that role before them.
+pub spec fn is_match(from: [Role], i: Int, to: [Role], j: Int) -> Bool {
+  0 <= i < from.size
+    and 0 <= j < to.size
+    and to[j] == from[i]
+    and to[..j].count_of(from[i]) == from[..i].count_of(from[i])
+}
+
+pub spec fn is_matching(from: [Role], to: [Role], matches: [Int]) -> Bool {
+  matches.size == from.size and every i in 0..from.size { is_match(from, i, to, matches[i]) }
+}
+
+// The list has all the positions with this role and no others, in ascending order.
+pub spec fn lists_positions(roles: [Role], role: Role, positions: [Int]) -> Bool {
+  (every at in positions { 0 <= at < roles.size and roles[at] == role })
+    and (every at in 0..roles.size { roles[at] != role or positions.has(at) })
+    and every k in 1..positions.size { positions[k - 1] < positions[k] }
+}
+
+pub proof fn counts_grow(roles: [Role], role: Role, i: Int, j: Int) {
+  require 0 <= i <= j <= roles.size
+  claim roles[..i].count_of(role) <= roles[..j].count_of(role)
+  claim if i < j and roles[i] == role { roles[..i].count_of(role) < roles[..j].count_of(role) }
+}
+
+// Items with the same role keep their order, and no two items get the same position.
+pub proof fn matching_keeps_order(from: [Role], to: [Role], matches: [Int]) {
+  require is_matching(from, to, matches)
+  claim every j in 0..from.size {
+    every i in 0..j {
+      if from[i] == from[j] { matches[i] < matches[j] } else { matches[i] != matches[j] }
+    }
+  }
+
+  prove every j in 0..from.size {
+    every i in 0..j {
+      if from[i] == from[j] { matches[i] < matches[j] }
+    }
+  } by {
+    counts_grow(from, from[i], i, j)
+    if matches[j] <= matches[i] { counts_grow(to, from[i], matches[j], matches[i]) }
+  }
+}
+
+// A position has only one match.
+pub proof fn match_is_unique(from: [Role], i: Int, to: [Role], j: Int, k: Int) {
+  require is_match(from, i, to, j), is_match(from, i, to, k)
+  claim j == k
+
+  counts_grow(to, from[i], min(j, k), max(j, k))
+}
+
+pub proof fn matchings_undo_each_other(from: [Role], to: [Role], there: [Int], back: [Int]) {
+  require is_matching(from, to, there), is_matching(to, from, back)
+  claim every i in 0..from.size { back[there[i]] == i } by {
+    match_is_unique(to, there[i], from, back[there[i]], i)
+  }
 }
