@@ -2,12 +2,17 @@
 //
 // A selected item's depth is the number of `other` items that come before it. Locked items stay put
 // and each role keeps its order, so the depths say all there is to say about a move within a list.
-import ./roles { Role }
+import ./roles { Role, counts_grow, same_counts, same_locks }
 
 // Returns the depth of each selected item, in order.
 pub fn depths(roles: [Role]) -> List<Int> {
+  claim are_depths(roles, result) and fit(roles, result)
+
   var found = List<Int>(), depth = 0
-  for role in roles {
+  for at, role in roles {
+    invariant depth == roles[..at].count_of(:other)
+    invariant are_depths(roles[..at], found) and fit(roles[..at], found)
+
     if role == :selected { found.push(depth) }
     if role == :other { depth += 1 }
   }
@@ -17,9 +22,22 @@ pub fn depths(roles: [Role]) -> List<Int> {
 
 // Returns the layout in which the selected items have these depths and the locks haven't moved.
 pub fn at_depths(roles: [Role], wanted: [Int]) -> List<Role> {
+  proved require not roles.has(:partner) and fit(roles, wanted)
+  claim same_counts(roles, result) and same_locks(roles, result) and are_depths(result, wanted)
+
   var layout = List<Role>(), placed = 0, depth = 0
   layout.reserve(roles.size)
-  for role in roles {
+  for at, role in roles {
+    invariant same_locks(roles[..at], layout) and layout.count_of(:partner) == 0
+    invariant layout.count_of(:locked) == roles[..at].count_of(:locked)
+    invariant placed == layout.count_of(:selected) and depth == layout.count_of(:other)
+    invariant placed + depth == roles[..at].count_of(:selected) + roles[..at].count_of(:other)
+    invariant placed <= wanted.size and depth <= roles.count_of(:other)
+    invariant placed == wanted.size or depth <= wanted[placed]
+    invariant are_depths(layout, wanted[..placed])
+
+    proof counts_grow(roles, :selected, at, roles.size)
+    proof counts_grow(roles, :other, at, roles.size)
     if role == :locked {
       layout.push(:locked)
     } else if placed < wanted.size and wanted[placed] == depth {
@@ -107,4 +125,19 @@ pub fn around_locks(roles: [Role], free: [Role]) -> List<Role> {
   }
 
   layout
+}
+
+pub spec fn are_depths(roles: [Role], list: [Int]) -> Bool {
+  list.size == roles.count_of(:selected) and every at in 0..roles.size {
+    if roles[at] == :selected {
+      list.get(roles[..at].count_of(:selected)) == roles[..at].count_of(:other)
+    }
+  }
+}
+
+// Some layout of these roles has these depths.
+pub spec fn fit(roles: [Role], list: [Int]) -> Bool {
+  list.size == roles.count_of(:selected)
+    and (every depth in list { 0 <= depth <= roles.count_of(:other) })
+    and every k in 1..list.size { list[k - 1] <= list[k] }
 }

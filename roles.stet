@@ -57,6 +57,10 @@ pub spec fn same_counts(a: [Role], b: [Role]) -> Bool {
   a.size == b.size and every role: Role { a.count_of(role) == b.count_of(role) }
 }
 
+pub spec fn same_locks(a: [Role], b: [Role]) -> Bool {
+  a.size == b.size and every at in 0..a.size { (a[at] == :locked) == (b[at] == :locked) }
+}
+
 // The two positions have the same role, and have as many of that role before them.
 pub spec fn is_match(from: [Role], i: Int, to: [Role], j: Int) -> Bool {
   0 <= i < from.size
@@ -114,4 +118,15 @@ pub proof fn matchings_undo_each_other(from: [Role], to: [Role], there: [Int], b
   claim every i in 0..from.size { back[there[i]] == i } by {
     match_is_unique(to, there[i], from, back[there[i]], i)
   }
+}
+
+pub proof fn matching_keeps_locks(from: [Role], to: [Role], matches: [Int]) {
+  require is_matching(from, to, matches), same_locks(from, to)
+  claim every i in 0..from.size {
+    if from[i] == :locked { matches[i] == i }
+  } by {
+    match_is_unique(from, i, to, matches[i], i)
+  }
+
+  prove every i in 0..=from.size { from[..i].count_of(:locked) == to[..i].count_of(:locked) }
 }
