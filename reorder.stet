@@ -1,11 +1,13 @@
 // Moves scattered selections within or between lists, working around locked items, and says where
 // everything went.
 //
-// Each function takes its tests as closures, which get an item's position and the item. They should
-// give the same answer whenever they're asked about the same item. The lists that are passed in are
-// never changed, and a call takes time in proportion to their size.
+// Each function takes its tests as closures, which get an item's position and the item. A test is
+// asked about each item at most once. The lists that are passed in are never changed, and a call
+// takes time in proportion to their size.
 
 pub module
+
+part rules, proofs/moves
 
 import ./layout
 import ./roles { Role, match_up, positions_of }
@@ -70,13 +72,39 @@ pub fn move<T: Copy>(
   is_locked: fn(Int, T) -> Bool,
   wanted: Move,
 ) -> Outcome<Reordered<T>> {
+  spec was = roles_by(answers(items, is_selected), answers(items, is_locked))
+  spec bad_gap = wanted is :drop(gap) and (gap < 0 or gap > items.size)
+  spec bad_selection = overlap(answers(items, is_selected), answers(items, is_locked))
+
+  claim match result {
+    :moved(moved) => not bad_gap
+      and not bad_selection
+      and is_faithful(items, was, moved)
+      and does_move(was, wanted, moved.new_index)
+    :blocked(:no_such_gap) => bad_gap
+    :blocked(:selected_item_is_locked) => bad_selection
+    :unchanged(:nothing_selected) => not bad_selection and not was.has(:selected)
+    // Leaving every item where it is gives what was asked for.
+    :unchanged(:already_there) | :blocked(:locks_in_the_way) =>
+      was.has(:selected) and does_move(was, wanted, range_list(0, items.size))
+    else => false
+  }
+
   if wanted is :drop(gap) and not (0 <= gap <= items.size) { return :blocked(:no_such_gap) }
-  before = read_roles(items, is_selected, is_locked) else return :blocked(:selected_item_is_locked)
+  before = read_roles(answers(items, is_selected), answers(items, is_locked))
+    else return :blocked(:selected_item_is_locked)
   if not before.has(:selected) { return :unchanged(:nothing_selected) }
 
-  if layout_after(before, wanted) is some(after) { return :moved(rearrange(items, before, after)) }
+  after = layout_after(before, wanted)
+  if after != before {
+    moved = rearrange(items, before, after)
+    proof new_depths_do_move(before, wanted, after, moved.new_index)
+    return :moved(moved)
+  }
 
-  if layout_after(layout.unlocked(before), wanted) is none {
+  proof new_depths_do_move(before, wanted, after, range_list(0, items.size))
+  unlocked = layout.unlocked(before)
+  if layout_after(unlocked, wanted) == unlocked {
     :unchanged(:already_there)
   } else {
     :blocked(:locks_in_the_way)
@@ -92,8 +120,11 @@ pub fn swap_within<T: Copy>(
   is_partner: fn(Int, T) -> Bool,
   is_locked: fn(Int, T) -> Bool,
 ) -> Outcome<Reordered<T>> {
-  ours = read_roles(items, is_selected, is_locked) else return :blocked(:selected_item_is_locked)
-  theirs = read_roles(items, is_partner, is_locked) else return :blocked(:selected_item_is_locked)
+  locked = answers(items, is_locked)
+  ours =
+    read_roles(answers(items, is_selected), locked) else return :blocked(:selected_item_is_locked)
+  theirs =
+    read_roles(answers(items, is_partner), locked) else return :blocked(:selected_item_is_locked)
   before = layout.paired(ours, theirs) else return :blocked(:selections_overlap)
   selected = before.count(role => role == :selected)
   partners = before.count(role => role == :partner)
@@ -115,7 +146,8 @@ pub fn transfer<T: Copy>(
   gap: Int,
 ) -> Outcome<Exchanged<T>> {
   if not (0 <= gap <= target.size) { return :blocked(:no_such_gap) }
-  found = read_roles(source, is_selected, is_locked) else return :blocked(:selected_item_is_locked)
+  found = read_roles(answers(source, is_selected), answers(source, is_locked))
+    else return :blocked(:selected_item_is_locked)
   leaving = found.count(role => role == :selected)
   if leaving == 0 { return :unchanged(:nothing_selected) }
 
@@ -135,14 +167,12 @@ pub fn swap_between<T: Copy>(
   is_locked: fn(Place, T) -> Bool,
 ) -> Outcome<Exchanged<T>> {
   in_source = read_roles(
-    source,
-    (at, item) => is_selected(:source(at), item),
-    (at, item) => is_locked(:source(at), item),
+    answers(source, (at, item) => is_selected(:source(at), item)),
+    answers(source, (at, item) => is_locked(:source(at), item)),
   ) else return :blocked(:selected_item_is_locked)
   in_target = read_roles(
-    target,
-    (at, item) => is_selected(:target(at), item),
-    (at, item) => is_locked(:target(at), item),
+    answers(target, (at, item) => is_selected(:target(at), item)),
+    answers(target, (at, item) => is_locked(:target(at), item)),
   ) else return :blocked(:selected_item_is_locked)
   selected = in_source.count(role => role == :selected)
   partners = in_target.count(role => role == :selected)
@@ -154,16 +184,26 @@ pub fn swap_between<T: Copy>(
   :moved(exchange(source, target, before, after, source.size - selected + partners))
 }
 
+fn answers<T>(items: [T], test: fn(Int, T) -> Bool) -> List<Bool> {
+  claim result.size == items.size
+  claim every at in 0..items.size { result[at] == test(at, items[at]) }
+
+  List.filled_by(items.size, at => test(at, items[at]))
+}
+
 // Returns none if an item is both selected and locked.
-fn read_roles<T>(
-  items: [T],
-  is_selected: fn(Int, T) -> Bool,
-  is_locked: fn(Int, T) -> Bool,
-) -> List<Role>? {
+fn read_roles(selected: [Bool], locked: [Bool]) -> List<Role>? {
+  require selected.size == locked.size
+  claim (result is none) == overlap(selected, locked)
+  claim if result is some(found) { found == roles_by(selected, locked) }
+
   var found = List<Role>()
-  found.reserve(items.size)
-  for at, item in items {
-    found.push(try role_of(is_selected(at, item), is_locked(at, item)))
+  found.reserve(selected.size)
+  for at in 0..selected.size {
+    invariant found == roles_by(selected, locked)[..at]
+    invariant every i in 0..at { not (selected[i] and locked[i]) }
+
+    found.push(try role_of(selected[at], locked[at]))
   }
 
   found
@@ -176,14 +216,20 @@ table role_of(is_selected: Bool, is_locked: Bool) -> Role? {
   false | false => :other
 }
 
-// Returns none if the move would leave everything where it is.
-fn layout_after(before: [Role], wanted: Move) -> List<Role>? {
-  depths = layout.depths(before)
-  new_depths = depths_after(before, depths, wanted)
-  if new_depths == depths { none } else { layout.at_depths(before, new_depths) }
+fn layout_after(before: [Role], wanted: Move) -> List<Role> {
+  proved require has_gap(before.size, wanted) and before.has(:selected) and not before.has(:partner)
+  claim roles.same_counts(before, result) and roles.same_locks(before, result)
+  claim has_new_depths(before, wanted, result)
+
+  layout.at_depths(before, depths_after(before, layout.depths(before), wanted))
 }
 
 fn depths_after(before: [Role], depths: [Int], wanted: Move) -> List<Int> {
+  proved require has_gap(before.size, wanted) and before.has(:selected)
+  proved require layout.are_depths(before, depths) and layout.fit(before, depths)
+  claim layout.fit(before, result)
+  claim every k in 0..depths.size { result[k] == depth_after(before, wanted, depths[k]) }
+
   deepest = before.count(role => role == :other)
   match wanted {
     :nudge_up => depths.map(depth => max(depth - 1, 0))
@@ -191,15 +237,24 @@ fn depths_after(before: [Role], depths: [Int], wanted: Move) -> List<Int> {
     :to_start => List.filled(depths.size, 0)
     :to_end => List.filled(depths.size, deepest)
     :drop(gap) => List.filled(depths.size, before[..gap].count(role => role == :other))
-    :gather => depths.map(_ => depths[0])
+    :gather => List.filled(depths.size, depths[0])
   }
 }
 
 fn rearrange<T: Copy>(items: [T], before: [Role], after: [Role]) -> Reordered<T> {
+  proved require before.size == items.size and before != after
+  proved require roles.same_counts(before, after) and roles.same_locks(before, after)
+  claim is_faithful(items, before, result) and roles.is_matching(before, after, result.new_index)
+
+  old_index = match_up(after, before)
+  new_index = match_up(before, after)
+  proof roles.matchings_undo_each_other(before, after, new_index, old_index)
+  proof roles.matching_keeps_order(before, after, new_index)
+  proof roles.matching_keeps_locks(before, after, new_index)
   Reordered {
-    items: match_up(after, before).map(from => items[from]),
+    items: old_index.map(from => items[from]),
     selection: positions_of(after, :selected),
-    new_index: match_up(before, after),
+    new_index,
   }
 }
 

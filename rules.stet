@@ -1,0 +1,87 @@
+// The terms that the claims in reorder.stet are written in. They come from the specification and
+// call none of the code, which never runs them.
+part of reorder
+
+// The role of each item, given the answers of the caller's tests.
+spec fn roles_by(selected: [Bool], locked: [Bool]) -> [Role] {
+  require selected.size == locked.size
+
+  range_list(0, selected.size).map(at => {
+    if locked.get(at) == true {
+      Role.locked
+    } else if selected.get(at) == true {
+      Role.selected
+    } else {
+      Role.other
+    }
+  })
+}
+
+spec fn overlap(first: [Bool], second: [Bool]) -> Bool {
+  any at in 0..first.size { first[at] and second.get(at) == true }
+}
+
+// No item is lost or copied: there are as many as before, and each is at an index of its own, which
+// is the one that the mapping gives.
+spec fn keeps_items<T: Exact>(items: [T], new_items: [T], new_index: [Int]) -> Bool {
+  new_items.size == items.size
+    and new_index.size == items.size
+    and (every at in 0..items.size {
+      0 <= new_index[at] < items.size and identical(new_items[new_index[at]], items[at])
+    })
+    and every j in 0..items.size {
+      every i in 0..j { new_index[i] != new_index[j] }
+    }
+}
+
+// Items that have the same role keep their order.
+spec fn keeps_order(was: [Role], new_index: [Int]) -> Bool {
+  new_index.size == was.size and every j in 0..was.size {
+    every i in 0..j { was[i] != was[j] or new_index[i] < new_index[j] }
+  }
+}
+
+spec fn keeps_locks(was: [Role], new_index: [Int]) -> Bool {
+  new_index.size == was.size
+    and every at in 0..was.size { was[at] != :locked or new_index[at] == at }
+}
+
+// The selection lists the new indexes of just the items with this role, in ascending order.
+spec fn selects(was: [Role], role: Role, new_index: [Int], selection: [Int]) -> Bool {
+  new_index.size == was.size
+    and (every at in selection { 0 <= at < was.size })
+    and (every at in 0..was.size { selection.has(new_index[at]) == (was[at] == role) })
+    and every k in 1..selection.size { selection[k - 1] < selection[k] }
+}
+
+// All the rules for a list that has been reordered.
+spec fn is_faithful<T>(items: [T], was: [Role], moved: Reordered<T>) -> Bool {
+  keeps_items(items, moved.items, moved.new_index)
+    and keeps_order(was, moved.new_index)
+    and keeps_locks(was, moved.new_index)
+    and selects(was, :selected, moved.new_index, moved.selection)
+    and any at in 0..items.size { moved.new_index[at] != at }
+}
+
+// What each move means: whether the `other` item at one index should end up before the selected
+// item at another. Along with the rules above, this leaves only one possible result.
+spec fn belongs_before(was: [Role], wanted: Move, other: Int, selected: Int) -> Bool {
+  match wanted {
+    :nudge_up => other < selected and any at in other + 1..selected { was.get(at) == :other }
+    :nudge_down => other < selected or not any at in selected + 1..other { was.get(at) == :other }
+    :to_start => false
+    :to_end => true
+    :drop(gap) => other < gap
+    :gather => not any at in 0..other { was.get(at) == :selected }
+  }
+}
+
+spec fn does_move(was: [Role], wanted: Move, new_index: [Int]) -> Bool {
+  new_index.size == was.size and every selected in 0..was.size {
+    every other in 0..was.size {
+      if was[selected] == :selected and was[other] == :other {
+        (new_index[other] < new_index[selected]) == belongs_before(was, wanted, other, selected)
+      }
+    }
+  }
+}
