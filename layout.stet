@@ -2,7 +2,7 @@
 //
 // A selected item's depth is the number of `other` items that come before it. Locked items stay put
 // and each role keeps its order, so the depths say all there is to say about a move within a list.
-import ./roles { Role, counts_grow, same_counts, same_locks }
+import ./roles { Role, counts_add_up, counts_grow, same_counts, same_locks }
 
 // Returns the depth of each selected item, in order.
 pub fn depths(roles: [Role]) -> List<Int> {
@@ -72,6 +72,15 @@ pub fn as_partners(roles: [Role]) -> List<Role> {
 // Combines two selections of one list, making the second the partners of the first. Returns none if
 // an item is in both.
 pub fn paired(ours: [Role], theirs: [Role]) -> List<Role>? {
+  require ours.size == theirs.size
+  claim (result is none)
+    == any at in 0..ours.size { ours[at] == :selected and theirs[at] == :selected }
+  claim if result is some(roles) {
+    roles.size == ours.size and every at in 0..ours.size {
+      roles[at] == if theirs[at] == :selected { Role.partner } else { ours[at] }
+    }
+  }
+
   var roles = copy ours
   for at, role in theirs {
     if role != :selected { continue }
@@ -85,9 +94,36 @@ pub fn paired(ours: [Role], theirs: [Role]) -> List<Role>? {
 // Returns the layout in which the selected items and their partners have traded places, given how
 // many there are of each. It leaves out the locked items.
 pub fn traded(roles: [Role], selected: Int, partners: Int) -> List<Role> {
+  proved require selected > 0 and roles.count_of(:selected) <= selected
+  proved require partners > 0 and roles.count_of(:partner) <= partners
+  claim has_traded_counts(roles, selected, partners, result)
+  claim if selected == partners {
+    every at in 0..roles.size { flips(roles, at, result) }
+  }
+
+  claim if roles.has(:selected) {
+    any at in 0..roles.size {
+      roles[at] is :selected | :partner and flips(roles, at, result)
+    }
+  }
+
   var layout = List<Role>(), selected_seen = 0, partners_seen = 0
   layout.reserve(roles.size)
-  for role in roles {
+  for at, role in roles {
+    invariant selected_seen == roles[..at].count_of(:selected)
+    invariant partners_seen == roles[..at].count_of(:partner)
+    invariant has_traded_counts(roles[..at], selected, partners, layout)
+    invariant if selected == partners {
+      every i in 0..at { flips(roles, i, layout) }
+    }
+
+    invariant if selected_seen + partners_seen > 0 {
+      any i in 0..at { roles[i] is :selected | :partner and flips(roles, i, layout) }
+    }
+
+    proof counts_grow(roles, role, at, roles.size)
+    proof counts_add_up(roles[..at])
+    proof counts_add_up(layout)
     match role {
       :selected => {
         layout.grow_by(share(selected_seen, selected, partners), :partner)
@@ -113,9 +149,34 @@ fn share(place: Int, places: Int, arriving: Int) -> Int {
 
 // Keeps the locks where `roles` has them, and fills the remaining positions from `free`.
 pub fn around_locks(roles: [Role], free: [Role]) -> List<Role> {
+  proved require free.count_of(:locked) == 0
+  proved require every role: Role {
+    role == :locked or free.count_of(role) == roles.count_of(role)
+  }
+
+  claim same_counts(roles, result) and same_locks(roles, result)
+  claim every at in 0..roles.size {
+    roles[at] == :locked or free.get(free_index(roles, at)) == result[at]
+  }
+
+  proof counts_add_up(roles)
+  proof counts_add_up(free)
   var layout = List<Role>(), used = 0
   layout.reserve(roles.size)
-  for role in roles {
+  for at, role in roles {
+    invariant used == free_index(roles, at)
+      and used <= free.size
+      and same_locks(roles[..at], layout)
+    invariant layout.count_of(:locked) == roles[..at].count_of(:locked)
+    invariant every each: Role {
+      each == :locked or layout.count_of(each) == free[..used].count_of(each)
+    }
+
+    invariant every i in 0..at {
+      roles[i] == :locked or free.get(free_index(roles, i)) == layout[i]
+    }
+
+    proof free_index_steps(roles, at)
     if role == :locked {
       layout.push(:locked)
     } else {
@@ -140,4 +201,51 @@ pub spec fn fit(roles: [Role], list: [Int]) -> Bool {
   list.size == roles.count_of(:selected)
     and (every depth in list { 0 <= depth <= roles.count_of(:other) })
     and every k in 1..list.size { list[k - 1] <= list[k] }
+}
+
+// The sum of the shares of the first few places.
+pub spec fn arrived(filled: Int, places: Int, arriving: Int) -> Int {
+  if filled == places { arriving } else { min(filled, arriving) }
+}
+
+pub spec fn has_traded_counts(roles: [Role], selected: Int, partners: Int, layout: [Role]) -> Bool {
+  layout.count_of(:partner) == arrived(roles.count_of(:selected), selected, partners)
+    and layout.count_of(:selected) == arrived(roles.count_of(:partner), partners, selected)
+    and layout.count_of(:other) == roles.count_of(:other)
+    and layout.count_of(:locked) == 0
+}
+
+// An item's index once the locked items are left out.
+pub spec fn free_index(roles: [Role], at: Int) -> Int {
+  require 0 <= at <= roles.size
+
+  at - roles[..at].count_of(:locked)
+}
+
+pub spec fn flipped(role: Role) -> Role {
+  match role {
+    :selected => :partner
+    :partner => :selected
+    :other | :locked => role
+  }
+}
+
+// A layout that leaves out the locked items has the opposite role at this item's position.
+pub spec fn flips(roles: [Role], at: Int, free: [Role]) -> Bool {
+  0 <= at < roles.size
+    and (roles[at] == :locked or free.get(free_index(roles, at)) == flipped(roles[at]))
+}
+
+pub spec fn is_flipped(before: [Role], after: [Role]) -> Bool {
+  before.size == after.size and every at in 0..before.size { after[at] == flipped(before[at]) }
+}
+
+proof fn free_index_steps(roles: [Role], at: Int) {
+  require 0 <= at < roles.size
+  claim free_index(roles, at + 1) == free_index(roles, at) + Int(roles[at] != :locked)
+  claim 0 <= free_index(roles, at)
+    and free_index(roles, at + 1) <= roles.size - roles.count_of(:locked)
+
+  prove roles.count_of(:locked)
+    == roles[..at + 1].count_of(:locked) + roles[at + 1..].count_of(:locked)
 }

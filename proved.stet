@@ -3,16 +3,27 @@
 // anything, so it stands for any test that a caller could write. Users can't import this file.
 import ./reorder { Move, Outcome, Reordered }
 
+fn says(answers: [Bool], at: Int) -> Bool { answers.get(at) == true }
+
 pub fn move(
   items: [Int],
   selected: [Bool],
   locked: [Bool],
   wanted: Move,
 ) -> Outcome<Reordered<Int>> {
-  reorder.move(
+  reorder.move(items, (at, _) => says(selected, at), (at, _) => says(locked, at), wanted)
+}
+
+pub fn swap_within(
+  items: [Int],
+  selected: [Bool],
+  partners: [Bool],
+  locked: [Bool],
+) -> Outcome<Reordered<Int>> {
+  reorder.swap_within(
     items,
-    (at, _) => selected.get(at) == true,
-    (at, _) => locked.get(at) == true,
-    wanted,
+    (at, _) => says(selected, at),
+    (at, _) => says(partners, at),
+    (at, _) => says(locked, at),
   )
 }

@@ -7,10 +7,10 @@
 
 pub module
 
-part rules, proofs/moves
+part rules, proofs/moves, proofs/swaps
 
 import ./layout
-import ./roles { Role, match_up, positions_of }
+import ./roles { Role, count, match_up, positions_of }
 
 pub type Move =
   // Each selected item passes the nearest item that is neither selected nor locked, if there is
@@ -120,19 +120,41 @@ pub fn swap_within<T: Copy>(
   is_partner: fn(Int, T) -> Bool,
   is_locked: fn(Int, T) -> Bool,
 ) -> Outcome<Reordered<T>> {
+  spec own = answers(items, is_selected)
+  spec others = answers(items, is_partner)
+  spec was = with_partners(roles_by(own, answers(items, is_locked)), others)
+  spec bad_selection =
+    overlap(own, answers(items, is_locked)) or overlap(others, answers(items, is_locked))
+
+  claim match result {
+    :moved(moved) => not bad_selection
+      and not overlap(own, others)
+      and is_faithful(items, was, moved)
+      and (was.count_of(:selected) != was.count_of(:partner) or trades_places(was, moved.new_index))
+    :blocked(:selected_item_is_locked) => bad_selection
+    :blocked(:selections_overlap) => overlap(own, others)
+    :blocked(:nothing_to_swap_with) => own.has(true) != others.has(true)
+    :unchanged(:nothing_selected) => not own.has(true) and not others.has(true)
+    else => false
+  }
+
   locked = answers(items, is_locked)
   ours =
     read_roles(answers(items, is_selected), locked) else return :blocked(:selected_item_is_locked)
   theirs =
     read_roles(answers(items, is_partner), locked) else return :blocked(:selected_item_is_locked)
   before = layout.paired(ours, theirs) else return :blocked(:selections_overlap)
-  selected = before.count(role => role == :selected)
-  partners = before.count(role => role == :partner)
+  prove before == was
+  selected = count(before, :selected)
+  partners = count(before, :partner)
+  prove (selected > 0) == own.has(true) and (partners > 0) == others.has(true)
   if selected == 0 and partners == 0 { return :unchanged(:nothing_selected) }
   if selected == 0 or partners == 0 { return :blocked(:nothing_to_swap_with) }
 
   after = layout.around_locks(before, layout.traded(before, selected, partners))
-  :moved(rearrange(items, before, after))
+  moved = rearrange(items, before, after)
+  proof if selected == partners { flipping_trades_places(before, after, moved.new_index) }
+  :moved(moved)
 }
 
 // Moves the selected items of `source` into a gap of `target`, which has to be a different list.
@@ -148,7 +170,7 @@ pub fn transfer<T: Copy>(
   if not (0 <= gap <= target.size) { return :blocked(:no_such_gap) }
   found = read_roles(answers(source, is_selected), answers(source, is_locked))
     else return :blocked(:selected_item_is_locked)
-  leaving = found.count(role => role == :selected)
+  leaving = count(found, :selected)
   if leaving == 0 { return :unchanged(:nothing_selected) }
 
   staying = source.size - leaving
@@ -174,8 +196,8 @@ pub fn swap_between<T: Copy>(
     answers(target, (at, item) => is_selected(:target(at), item)),
     answers(target, (at, item) => is_locked(:target(at), item)),
   ) else return :blocked(:selected_item_is_locked)
-  selected = in_source.count(role => role == :selected)
-  partners = in_target.count(role => role == :selected)
+  selected = count(in_source, :selected)
+  partners = count(in_target, :selected)
   if selected == 0 and partners == 0 { return :unchanged(:nothing_selected) }
   if selected == 0 or partners == 0 { return :blocked(:nothing_to_swap_with) }
 
@@ -230,13 +252,13 @@ fn depths_after(before: [Role], depths: [Int], wanted: Move) -> List<Int> {
   claim layout.fit(before, result)
   claim every k in 0..depths.size { result[k] == depth_after(before, wanted, depths[k]) }
 
-  deepest = before.count(role => role == :other)
+  deepest = count(before, :other)
   match wanted {
     :nudge_up => depths.map(depth => max(depth - 1, 0))
     :nudge_down => depths.map(depth => min(depth + 1, deepest))
     :to_start => List.filled(depths.size, 0)
     :to_end => List.filled(depths.size, deepest)
-    :drop(gap) => List.filled(depths.size, before[..gap].count(role => role == :other))
+    :drop(gap) => List.filled(depths.size, count(before[..gap], :other))
     :gather => List.filled(depths.size, depths[0])
   }
 }

@@ -40,6 +40,12 @@ pub fn match_up(from: [Role], to: [Role]) -> List<Int> {
   matches
 }
 
+pub fn count(roles: [Role], wanted: Role) -> Int {
+  claim result == roles.count_of(wanted)
+
+  roles.count(role => role == wanted)
+}
+
 pub fn positions_of(roles: [Role], wanted: Role) -> List<Int> {
   claim lists_positions(roles, wanted, result)
 
@@ -78,6 +84,14 @@ pub spec fn lists_positions(roles: [Role], role: Role, positions: [Int]) -> Bool
   (every at in positions { 0 <= at < roles.size and roles[at] == role })
     and (every at in 0..roles.size { roles[at] != role or positions.has(at) })
     and every k in 1..positions.size { positions[k - 1] < positions[k] }
+}
+
+pub proof fn counts_add_up(roles: [Role]) {
+  claim roles.size
+    == roles.count_of(:selected)
+      + roles.count_of(:partner)
+      + roles.count_of(:other)
+      + roles.count_of(:locked)
 }
 
 pub proof fn counts_grow(roles: [Role], role: Role, i: Int, j: Int) {

@@ -85,3 +85,28 @@ spec fn does_move(was: [Role], wanted: Move, new_index: [Int]) -> Bool {
     }
   }
 }
+
+// Marks the items of a second selection as partners.
+spec fn with_partners(was: [Role], partners: [Bool]) -> [Role] {
+  range_list(0, was.size)
+    .map(at => if partners.get(at) == true { Role.partner } else { was.get(at) else Role.other })
+}
+
+// The nth selected item and the nth partner are each other's counterparts. Any other item is its
+// own.
+spec fn are_counterparts(was: [Role], i: Int, j: Int) -> Bool {
+  require 0 <= i < was.size, 0 <= j < was.size
+
+  match was[i] {
+    :selected => was[j] == :partner and was[..j].count_of(:partner) == was[..i].count_of(:selected)
+    :partner => was[j] == :selected and was[..j].count_of(:selected) == was[..i].count_of(:partner)
+    :other | :locked => i == j
+  }
+}
+
+// What a swap means when both sides have the same number of items.
+spec fn trades_places(was: [Role], new_index: [Int]) -> Bool {
+  new_index.size == was.size and every i in 0..was.size {
+    every j in 0..was.size { not are_counterparts(was, i, j) or new_index[i] == j }
+  }
+}
