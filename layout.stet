@@ -59,6 +59,12 @@ pub fn unlocked(roles: [Role]) -> List<Role> {
 
 // Returns a layout with one run of selected items, and this many others on each side of it.
 pub fn block(others_before: Int, selected: Int, others_after: Int) -> List<Role> {
+  require others_before >= 0 and selected >= 0 and others_after >= 0
+  claim result.size == others_before + selected + others_after
+  claim is_block(result, others_before, others_before + selected)
+  claim result.count_of(:selected) == selected
+    and result.count_of(:other) == others_before + others_after
+
   List.filled(others_before, Role.other)
     + List.filled(selected, Role.selected)
     + List.filled(others_after, Role.other)
@@ -248,4 +254,10 @@ proof fn free_index_steps(roles: [Role], at: Int) {
 
   prove roles.count_of(:locked)
     == roles[..at + 1].count_of(:locked) + roles[at + 1..].count_of(:locked)
+}
+
+pub spec fn is_block(layout: [Role], from: Int, to: Int) -> Bool {
+  every at in 0..layout.size {
+    layout[at] == if from <= at < to { Role.selected } else { Role.other }
+  }
 }

@@ -1,7 +1,7 @@
 // A generic function is proved for the types and closures that the package gives it, and this file
 // gives it the most general ones. Each test looks its answer up by position in a list that may hold
 // anything, so it stands for any test that a caller could write. Users can't import this file.
-import ./reorder { Move, Outcome, Reordered }
+import ./reorder { Exchanged, Move, Outcome, Place, Reordered }
 
 fn says(answers: [Bool], at: Int) -> Bool { answers.get(at) == true }
 
@@ -25,5 +25,29 @@ pub fn swap_within(
     (at, _) => says(selected, at),
     (at, _) => says(partners, at),
     (at, _) => says(locked, at),
+  )
+}
+
+pub fn transfer(
+  source: [Int],
+  selected: [Bool],
+  locked: [Bool],
+  target: [Int],
+  gap: Int,
+) -> Outcome<Exchanged<Int>> {
+  reorder.transfer(source, (at, _) => says(selected, at), (at, _) => says(locked, at), target, gap)
+}
+
+pub fn swap_between(
+  source: [Int],
+  target: [Int],
+  selected: [Place],
+  locked: [Place],
+) -> Outcome<Exchanged<Int>> {
+  reorder.swap_between(
+    source,
+    target,
+    (place, _) => selected.has(place),
+    (place, _) => locked.has(place),
   )
 }

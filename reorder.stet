@@ -7,7 +7,7 @@
 
 pub module
 
-part rules, proofs/moves, proofs/swaps
+part rules, proofs/moves, proofs/swaps, proofs/exchanges
 
 import ./layout
 import ./roles { Role, count, match_up, positions_of }
@@ -167,16 +167,41 @@ pub fn transfer<T: Copy>(
   target: [T],
   gap: Int,
 ) -> Outcome<Exchanged<T>> {
+  spec own = answers(source, is_selected)
+  spec was = joined_roles(own, target.map(_ => false))
+  spec bad_gap = gap < 0 or gap > target.size
+  spec bad_selection = overlap(own, answers(source, is_locked))
+
+  claim match result {
+    :moved(moved) => not bad_gap
+      and not bad_selection
+      and own.has(true)
+      and is_fair_exchange(source, target, was, moved)
+      // The target's own items make room at the gap.
+      and every at in 0..target.size {
+        moved.target.new_place[at] is :target(to)
+          and to == if at < gap { at } else { at + was.count_of(:selected) }
+      }
+    :blocked(:no_such_gap) => bad_gap
+    :blocked(:selected_item_is_locked) => bad_selection
+    :unchanged(:nothing_selected) => not own.has(true)
+    else => false
+  }
+
   if not (0 <= gap <= target.size) { return :blocked(:no_such_gap) }
   found = read_roles(answers(source, is_selected), answers(source, is_locked))
     else return :blocked(:selected_item_is_locked)
-  leaving = count(found, :selected)
+  before = layout.unlocked(found) + List.filled(target.size, Role.other)
+  leaving = count(before, :selected)
+  prove before == was
+  prove (leaving > 0) == own.has(true)
   if leaving == 0 { return :unchanged(:nothing_selected) }
 
   staying = source.size - leaving
-  before = layout.unlocked(found) + List.filled(target.size, Role.other)
-  after = layout.block(staying + gap, leaving, target.size - gap)
-  :moved(exchange(source, target, before, after, staying))
+  after = transferred(before, source.size, leaving, gap)
+  moved = exchange(source, target, before, after, staying)
+  proof opens_the_gap(before, source.size, after, staying, gap, joined_mapping(moved))
+  :moved(moved)
 }
 
 // The selected items of two different lists trade places, first with first, second with second and
@@ -188,6 +213,25 @@ pub fn swap_between<T: Copy>(
   is_selected: fn(Place, T) -> Bool,
   is_locked: fn(Place, T) -> Bool,
 ) -> Outcome<Exchanged<T>> {
+  spec own = answers(source, (at, item) => is_selected(:source(at), item))
+  spec others = answers(target, (at, item) => is_selected(:target(at), item))
+  spec was = joined_roles(own, others)
+  spec bad_selection = overlap(own, answers(source, (at, item) => is_locked(:source(at), item)))
+    or overlap(others, answers(target, (at, item) => is_locked(:target(at), item)))
+
+  claim match result {
+    :moved(moved) => not bad_selection
+      and own.has(true)
+      and others.has(true)
+      and is_fair_exchange(source, target, was, moved)
+      and (was.count_of(:selected) != was.count_of(:partner)
+        or trades_places(was, joined_mapping(moved)))
+    :blocked(:selected_item_is_locked) => bad_selection
+    :blocked(:nothing_to_swap_with) => own.has(true) != others.has(true)
+    :unchanged(:nothing_selected) => not own.has(true) and not others.has(true)
+    else => false
+  }
+
   in_source = read_roles(
     answers(source, (at, item) => is_selected(:source(at), item)),
     answers(source, (at, item) => is_locked(:source(at), item)),
@@ -196,14 +240,18 @@ pub fn swap_between<T: Copy>(
     answers(target, (at, item) => is_selected(:target(at), item)),
     answers(target, (at, item) => is_locked(:target(at), item)),
   ) else return :blocked(:selected_item_is_locked)
-  selected = count(in_source, :selected)
-  partners = count(in_target, :selected)
+  before = layout.unlocked(in_source) + layout.as_partners(in_target)
+  selected = count(before, :selected)
+  partners = count(before, :partner)
+  prove before == was
+  prove (selected > 0) == own.has(true) and (partners > 0) == others.has(true)
   if selected == 0 and partners == 0 { return :unchanged(:nothing_selected) }
   if selected == 0 or partners == 0 { return :blocked(:nothing_to_swap_with) }
 
-  before = layout.unlocked(in_source) + layout.as_partners(in_target)
-  after = layout.traded(before, selected, partners)
-  :moved(exchange(source, target, before, after, source.size - selected + partners))
+  after = traded_between(before, source.size, selected, partners)
+  moved = exchange(source, target, before, after, source.size - selected + partners)
+  proof if selected == partners { flipping_trades_places(before, after, joined_mapping(moved)) }
+  :moved(moved)
 }
 
 fn answers<T>(items: [T], test: fn(Int, T) -> Bool) -> List<Bool> {
@@ -263,6 +311,51 @@ fn depths_after(before: [Role], depths: [Int], wanted: Move) -> List<Int> {
   }
 }
 
+fn transferred(before: [Role], old_split: Int, leaving: Int, gap: Int) -> List<Role> {
+  proved require has_sides(before, old_split, :selected, :other)
+  proved require leaving == before.count_of(:selected) and 0 <= gap <= before.size - old_split
+  claim crosses(before, old_split, result, old_split - leaving)
+  claim layout.is_block(result, old_split - leaving + gap, old_split + gap)
+
+  prove before == before[..old_split] + before[old_split..]
+  prove before[old_split..].count_of(:selected) == 0
+  prove before.count_of(:partner) == 0 and before.count_of(:locked) == 0
+  proof roles.counts_add_up(before)
+  proof roles.counts_add_up(before[..old_split])
+  prove depth_at(before, old_split) == old_split - leaving
+  after = layout.block(old_split - leaving + gap, leaving, before.size - old_split - gap)
+  proof roles.counts_add_up(after)
+  prove depth_at(after, old_split - leaving) == old_split - leaving
+  after
+}
+
+// Trades each list's part of the layout by itself, so that no unselected item changes lists.
+fn traded_between(before: [Role], old_split: Int, selected: Int, partners: Int) -> List<Role> {
+  proved require has_sides(before, old_split, :selected, :partner)
+  proved require selected == before.count_of(:selected) and selected > 0
+  proved require partners == before.count_of(:partner) and partners > 0
+  claim crosses(before, old_split, result, old_split - selected + partners)
+  claim if selected == partners { layout.is_flipped(before, result) }
+
+  (ours, theirs) = (before[..old_split], before[old_split..])
+  prove before == ours + theirs
+  prove ours.count_of(:partner) == 0 and ours.count_of(:locked) == 0
+  prove theirs.count_of(:selected) == 0 and theirs.count_of(:locked) == 0
+  prove ours.count_of(:selected) == selected and theirs.count_of(:partner) == partners
+  new_ours = layout.traded(ours, selected, partners)
+  new_theirs = layout.traded(theirs, selected, partners)
+  proof roles.counts_add_up(ours)
+  proof roles.counts_add_up(theirs)
+  proof roles.counts_add_up(new_ours)
+  proof roles.counts_add_up(new_theirs)
+  prove new_ours.size == old_split - selected + partners
+  prove every role in new_ours { role is :other | :partner }
+  prove every role in new_theirs { role is :other | :selected }
+  prove if selected == partners { layout.is_flipped(ours, new_ours) }
+  prove if selected == partners { layout.is_flipped(theirs, new_theirs) }
+  new_ours + new_theirs
+}
+
 fn rearrange<T: Copy>(items: [T], before: [Role], after: [Role]) -> Reordered<T> {
   proved require before.size == items.size and before != after
   proved require roles.same_counts(before, after) and roles.same_locks(before, after)
@@ -288,19 +381,45 @@ fn exchange<T: Copy>(
   after: [Role],
   split: Int,
 ) -> Exchanged<T> {
-  var items = match_up(after, before).map(from => {
-    if from < source.size { source[from] } else { target[from - source.size] }
-  })
+  proved require before.size == source.size + target.size
+  proved require crosses(before, source.size, after, split)
+  claim is_fair_exchange(source, target, before, result)
+  claim roles.is_matching(before, after, joined_mapping(result))
+    and result.source.items.size == split
 
-  var places = match_up(before, after).map(to => place_of(to, split))
-  target_side = Side {
-    items: items.split_off(split),
-    selection: positions_of(after[split..], :selected),
-    new_place: places.split_off(source.size),
+  old_index = match_up(after, before)
+  new_index = match_up(before, after)
+  proof roles.matchings_undo_each_other(before, after, new_index, old_index)
+  proof roles.matching_keeps_order(before, after, new_index)
+  proof only_selections_cross(before, source.size, after, split, new_index)
+
+  moved = Exchanged {
+    source: Side {
+      items: old_index[..split].map(from => item_at(source, target, from)),
+      selection: positions_of(after[..split], :partner),
+      new_place: new_index[..source.size].map(to => place_of(to, split)),
+    },
+    target: Side {
+      items: old_index[split..].map(from => item_at(source, target, from)),
+      selection: positions_of(after[split..], :selected),
+      new_place: new_index[source.size..].map(to => place_of(to, split)),
+    },
   }
 
-  source_side = Side { items, selection: positions_of(after[..split], :partner), new_place: places }
-  Exchanged { source: source_side, target: target_side }
+  prove joined_mapping(moved) == new_index
+  prove only_selected_cross(before, moved)
+  prove every at in 0..after.size {
+    identical((moved.source.items + moved.target.items)[at], (source + target)[old_index[at]])
+  }
+
+  prove keeps_items(source + target, moved.source.items + moved.target.items, new_index)
+  prove roles.lists_positions(after, :partner, moved.source.selection)
+  prove roles.lists_positions(after, :selected, moved.target.selection.map(at => split + at))
+  moved
+}
+
+fn item_at<T: Copy>(source: [T], target: [T], joined_index: Int) -> T {
+  if joined_index < source.size { source[joined_index] } else { target[joined_index - source.size] }
 }
 
 fn place_of(joined_index: Int, split: Int) -> Place {

@@ -110,3 +110,46 @@ spec fn trades_places(was: [Role], new_index: [Int]) -> Bool {
     every j in 0..was.size { not are_counterparts(was, i, j) or new_index[i] == j }
   }
 }
+
+// The rules for two lists treat them as one, joined end to end. Locked items count as others here,
+// since they stay in their lists and keep their order as any unselected item does.
+spec fn joined_roles(in_source: [Bool], in_target: [Bool]) -> [Role] {
+  in_source.map(is_selected => if is_selected { Role.selected } else { Role.other })
+    + in_target.map(is_selected => if is_selected { Role.partner } else { Role.other })
+}
+
+spec fn joined_mapping<T>(moved: Exchanged<T>) -> [Int] {
+  (moved.source.new_place + moved.target.new_place).map(place => match place {
+    :source(at) => at
+    :target(at) => moved.source.items.size + at
+  })
+}
+
+// Each item has a place in one of the new lists, and has changed lists just if it was selected.
+spec fn only_selected_cross<T>(was: [Role], moved: Exchanged<T>) -> Bool {
+  places = moved.source.new_place + moved.target.new_place
+  places.size == was.size and every i in 0..was.size {
+    match places[i] {
+      :source(at) => 0 <= at < moved.source.items.size
+        and (i < moved.source.new_place.size) == (was[i] == :other)
+      :target(at) => 0 <= at < moved.target.items.size
+        and (i < moved.source.new_place.size) != (was[i] == :other)
+    }
+  }
+}
+
+// All the rules for two lists that have exchanged items.
+spec fn is_fair_exchange<T>(source: [T], target: [T], was: [Role], moved: Exchanged<T>) -> Bool {
+  new_index = joined_mapping(moved)
+  moved.source.new_place.size == source.size
+    and only_selected_cross(was, moved)
+    and keeps_items(source + target, moved.source.items + moved.target.items, new_index)
+    and keeps_order(was, new_index)
+    and selects(was, :partner, new_index, moved.source.selection)
+    and selects(
+      was,
+      :selected,
+      new_index,
+      moved.target.selection.map(at => moved.source.items.size + at),
+    )
+}
