@@ -168,7 +168,7 @@ pub fn transfer<T: Copy>(
   gap: Int,
 ) -> Outcome<Exchanged<T>> {
   spec own = answers(source, is_selected)
-  spec was = joined_roles(own, target.map(_ => false))
+  spec was = joined_roles(own + target.map(_ => false), source.size)
   spec bad_gap = gap < 0 or gap > target.size
   spec bad_selection = overlap(own, answers(source, is_locked))
 
@@ -213,38 +213,31 @@ pub fn swap_between<T: Copy>(
   is_selected: fn(Place, T) -> Bool,
   is_locked: fn(Place, T) -> Bool,
 ) -> Outcome<Exchanged<T>> {
-  spec own = answers(source, (at, item) => is_selected(:source(at), item))
-  spec others = answers(target, (at, item) => is_selected(:target(at), item))
-  spec was = joined_roles(own, others)
-  spec bad_selection = overlap(own, answers(source, (at, item) => is_locked(:source(at), item)))
-    or overlap(others, answers(target, (at, item) => is_locked(:target(at), item)))
+  spec chosen = joined_answers(source, target, is_selected)
+  spec was = joined_roles(chosen, source.size)
+  spec bad_selection = overlap(chosen, joined_answers(source, target, is_locked))
 
   claim match result {
     :moved(moved) => not bad_selection
-      and own.has(true)
-      and others.has(true)
+      and was.has(:selected)
+      and was.has(:partner)
       and is_fair_exchange(source, target, was, moved)
       and (was.count_of(:selected) != was.count_of(:partner)
         or trades_places(was, joined_mapping(moved)))
     :blocked(:selected_item_is_locked) => bad_selection
-    :blocked(:nothing_to_swap_with) => own.has(true) != others.has(true)
-    :unchanged(:nothing_selected) => not own.has(true) and not others.has(true)
+    :blocked(:nothing_to_swap_with) => was.has(:selected) != was.has(:partner)
+    :unchanged(:nothing_selected) => not was.has(:selected) and not was.has(:partner)
     else => false
   }
 
-  in_source = read_roles(
-    answers(source, (at, item) => is_selected(:source(at), item)),
-    answers(source, (at, item) => is_locked(:source(at), item)),
+  found = read_roles(
+    joined_answers(source, target, is_selected),
+    joined_answers(source, target, is_locked),
   ) else return :blocked(:selected_item_is_locked)
-  in_target = read_roles(
-    answers(target, (at, item) => is_selected(:target(at), item)),
-    answers(target, (at, item) => is_locked(:target(at), item)),
-  ) else return :blocked(:selected_item_is_locked)
-  before = layout.unlocked(in_source) + layout.as_partners(in_target)
+  before = layout.unlocked(found[..source.size]) + layout.as_partners(found[source.size..])
   selected = count(before, :selected)
   partners = count(before, :partner)
   prove before == was
-  prove (selected > 0) == own.has(true) and (partners > 0) == others.has(true)
   if selected == 0 and partners == 0 { return :unchanged(:nothing_selected) }
   if selected == 0 or partners == 0 { return :blocked(:nothing_to_swap_with) }
 
@@ -259,6 +252,16 @@ fn answers<T>(items: [T], test: fn(Int, T) -> Bool) -> List<Bool> {
   claim every at in 0..items.size { result[at] == test(at, items[at]) }
 
   List.filled_by(items.size, at => test(at, items[at]))
+}
+
+// The answers for the source, followed by those for the target.
+fn joined_answers<T>(source: [T], target: [T], test: fn(Place, T) -> Bool) -> List<Bool> {
+  claim result.size == source.size + target.size
+  claim every at in 0..source.size { result[at] == test(:source(at), source[at]) }
+  claim every at in 0..target.size { result[source.size + at] == test(:target(at), target[at]) }
+
+  List.filled_by(source.size, at => test(:source(at), source[at]))
+    + List.filled_by(target.size, at => test(:target(at), target[at]))
 }
 
 // Returns none if an item is both selected and locked.

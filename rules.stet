@@ -113,9 +113,16 @@ spec fn trades_places(was: [Role], new_index: [Int]) -> Bool {
 
 // The rules for two lists treat them as one, joined end to end. Locked items count as others here,
 // since they stay in their lists and keep their order as any unselected item does.
-spec fn joined_roles(in_source: [Bool], in_target: [Bool]) -> [Role] {
-  in_source.map(is_selected => if is_selected { Role.selected } else { Role.other })
-    + in_target.map(is_selected => if is_selected { Role.partner } else { Role.other })
+spec fn joined_roles(selected: [Bool], source_size: Int) -> [Role] {
+  range_list(0, selected.size).map(at => {
+    if selected.get(at) != true {
+      Role.other
+    } else if at < source_size {
+      Role.selected
+    } else {
+      Role.partner
+    }
+  })
 }
 
 spec fn joined_mapping<T>(moved: Exchanged<T>) -> [Int] {
