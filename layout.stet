@@ -194,6 +194,8 @@ pub fn around_locks(roles: [Role], free: [Role]) -> List<Role> {
   layout
 }
 
+// The claims above are written in these terms.
+
 pub spec fn are_depths(roles: [Role], list: [Int]) -> Bool {
   list.size == roles.count_of(:selected) and every at in 0..roles.size {
     if roles[at] == :selected {
@@ -246,6 +248,12 @@ pub spec fn is_flipped(before: [Role], after: [Role]) -> Bool {
   before.size == after.size and every at in 0..before.size { after[at] == flipped(before[at]) }
 }
 
+pub spec fn is_block(layout: [Role], from: Int, to: Int) -> Bool {
+  every at in 0..layout.size {
+    layout[at] == if from <= at < to { Role.selected } else { Role.other }
+  }
+}
+
 proof fn free_index_steps(roles: [Role], at: Int) {
   require 0 <= at < roles.size
   claim free_index(roles, at + 1) == free_index(roles, at) + Int(roles[at] != :locked)
@@ -254,10 +262,4 @@ proof fn free_index_steps(roles: [Role], at: Int) {
 
   prove roles.count_of(:locked)
     == roles[..at + 1].count_of(:locked) + roles[at + 1..].count_of(:locked)
-}
-
-pub spec fn is_block(layout: [Role], from: Int, to: Int) -> Bool {
-  every at in 0..layout.size {
-    layout[at] == if from <= at < to { Role.selected } else { Role.other }
-  }
 }

@@ -7,7 +7,7 @@
 
 pub module
 
-part rules, proofs/moves, proofs/swaps, proofs/exchanges
+part reading, planning, results, rules, proofs/moves, proofs/swaps, proofs/exchanges
 
 import ./layout
 import ./roles { Role, count, match_up, positions_of }
@@ -245,186 +245,4 @@ pub fn swap_between<T: Copy>(
   moved = exchange(source, target, before, after, source.size - selected + partners)
   proof if selected == partners { flipping_trades_places(before, after, joined_mapping(moved)) }
   :moved(moved)
-}
-
-fn answers<T>(items: [T], test: fn(Int, T) -> Bool) -> List<Bool> {
-  claim result.size == items.size
-  claim every at in 0..items.size { result[at] == test(at, items[at]) }
-
-  List.filled_by(items.size, at => test(at, items[at]))
-}
-
-// The answers for the source, followed by those for the target.
-fn joined_answers<T>(source: [T], target: [T], test: fn(Place, T) -> Bool) -> List<Bool> {
-  claim result.size == source.size + target.size
-  claim every at in 0..source.size { result[at] == test(:source(at), source[at]) }
-  claim every at in 0..target.size { result[source.size + at] == test(:target(at), target[at]) }
-
-  List.filled_by(source.size, at => test(:source(at), source[at]))
-    + List.filled_by(target.size, at => test(:target(at), target[at]))
-}
-
-// Returns none if an item is both selected and locked.
-fn read_roles(selected: [Bool], locked: [Bool]) -> List<Role>? {
-  require selected.size == locked.size
-  claim (result is none) == overlap(selected, locked)
-  claim if result is some(found) { found == roles_by(selected, locked) }
-
-  var found = List<Role>()
-  found.reserve(selected.size)
-  for at in 0..selected.size {
-    invariant found == roles_by(selected, locked)[..at]
-    invariant every i in 0..at { not (selected[i] and locked[i]) }
-
-    found.push(try role_of(selected[at], locked[at]))
-  }
-
-  found
-}
-
-table role_of(is_selected: Bool, is_locked: Bool) -> Role? {
-  true  | true  => none
-  true  | false => :selected
-  false | true  => :locked
-  false | false => :other
-}
-
-fn layout_after(before: [Role], wanted: Move) -> List<Role> {
-  proved require has_gap(before.size, wanted) and before.has(:selected) and not before.has(:partner)
-  claim roles.same_counts(before, result) and roles.same_locks(before, result)
-  claim has_new_depths(before, wanted, result)
-
-  layout.at_depths(before, depths_after(before, layout.depths(before), wanted))
-}
-
-fn depths_after(before: [Role], depths: [Int], wanted: Move) -> List<Int> {
-  proved require has_gap(before.size, wanted) and before.has(:selected)
-  proved require layout.are_depths(before, depths) and layout.fit(before, depths)
-  claim layout.fit(before, result)
-  claim every k in 0..depths.size { result[k] == depth_after(before, wanted, depths[k]) }
-
-  deepest = count(before, :other)
-  match wanted {
-    :nudge_up => depths.map(depth => max(depth - 1, 0))
-    :nudge_down => depths.map(depth => min(depth + 1, deepest))
-    :to_start => List.filled(depths.size, 0)
-    :to_end => List.filled(depths.size, deepest)
-    :drop(gap) => List.filled(depths.size, count(before[..gap], :other))
-    :gather => List.filled(depths.size, depths[0])
-  }
-}
-
-fn transferred(before: [Role], old_split: Int, leaving: Int, gap: Int) -> List<Role> {
-  proved require has_sides(before, old_split, :selected, :other)
-  proved require leaving == before.count_of(:selected) and 0 <= gap <= before.size - old_split
-  claim crosses(before, old_split, result, old_split - leaving)
-  claim layout.is_block(result, old_split - leaving + gap, old_split + gap)
-
-  prove before == before[..old_split] + before[old_split..]
-  prove before[old_split..].count_of(:selected) == 0
-  prove before.count_of(:partner) == 0 and before.count_of(:locked) == 0
-  proof roles.counts_add_up(before)
-  proof roles.counts_add_up(before[..old_split])
-  prove depth_at(before, old_split) == old_split - leaving
-  after = layout.block(old_split - leaving + gap, leaving, before.size - old_split - gap)
-  proof roles.counts_add_up(after)
-  prove depth_at(after, old_split - leaving) == old_split - leaving
-  after
-}
-
-// Trades each list's part of the layout by itself, so that no unselected item changes lists.
-fn traded_between(before: [Role], old_split: Int, selected: Int, partners: Int) -> List<Role> {
-  proved require has_sides(before, old_split, :selected, :partner)
-  proved require selected == before.count_of(:selected) and selected > 0
-  proved require partners == before.count_of(:partner) and partners > 0
-  claim crosses(before, old_split, result, old_split - selected + partners)
-  claim if selected == partners { layout.is_flipped(before, result) }
-
-  (ours, theirs) = (before[..old_split], before[old_split..])
-  prove before == ours + theirs
-  prove ours.count_of(:partner) == 0 and ours.count_of(:locked) == 0
-  prove theirs.count_of(:selected) == 0 and theirs.count_of(:locked) == 0
-  prove ours.count_of(:selected) == selected and theirs.count_of(:partner) == partners
-  new_ours = layout.traded(ours, selected, partners)
-  new_theirs = layout.traded(theirs, selected, partners)
-  proof roles.counts_add_up(ours)
-  proof roles.counts_add_up(theirs)
-  proof roles.counts_add_up(new_ours)
-  proof roles.counts_add_up(new_theirs)
-  prove new_ours.size == old_split - selected + partners
-  prove every role in new_ours { role is :other | :partner }
-  prove every role in new_theirs { role is :other | :selected }
-  prove if selected == partners { layout.is_flipped(ours, new_ours) }
-  prove if selected == partners { layout.is_flipped(theirs, new_theirs) }
-  new_ours + new_theirs
-}
-
-fn rearrange<T: Copy>(items: [T], before: [Role], after: [Role]) -> Reordered<T> {
-  proved require before.size == items.size and before != after
-  proved require roles.same_counts(before, after) and roles.same_locks(before, after)
-  claim is_faithful(items, before, result) and roles.is_matching(before, after, result.new_index)
-
-  old_index = match_up(after, before)
-  new_index = match_up(before, after)
-  proof roles.matchings_undo_each_other(before, after, new_index, old_index)
-  proof roles.matching_keeps_order(before, after, new_index)
-  proof roles.matching_keeps_locks(before, after, new_index)
-  Reordered {
-    items: old_index.map(from => items[from]),
-    selection: positions_of(after, :selected),
-    new_index,
-  }
-}
-
-// Rearranges the two lists as if they were joined end to end, and cuts the result at `split`.
-fn exchange<T: Copy>(
-  source: [T],
-  target: [T],
-  before: [Role],
-  after: [Role],
-  split: Int,
-) -> Exchanged<T> {
-  proved require before.size == source.size + target.size
-  proved require crosses(before, source.size, after, split)
-  claim is_fair_exchange(source, target, before, result)
-  claim roles.is_matching(before, after, joined_mapping(result))
-    and result.source.items.size == split
-
-  old_index = match_up(after, before)
-  new_index = match_up(before, after)
-  proof roles.matchings_undo_each_other(before, after, new_index, old_index)
-  proof roles.matching_keeps_order(before, after, new_index)
-  proof only_selections_cross(before, source.size, after, split, new_index)
-
-  moved = Exchanged {
-    source: Side {
-      items: old_index[..split].map(from => item_at(source, target, from)),
-      selection: positions_of(after[..split], :partner),
-      new_place: new_index[..source.size].map(to => place_of(to, split)),
-    },
-    target: Side {
-      items: old_index[split..].map(from => item_at(source, target, from)),
-      selection: positions_of(after[split..], :selected),
-      new_place: new_index[source.size..].map(to => place_of(to, split)),
-    },
-  }
-
-  prove joined_mapping(moved) == new_index
-  prove only_selected_cross(before, moved)
-  prove every at in 0..after.size {
-    identical((moved.source.items + moved.target.items)[at], (source + target)[old_index[at]])
-  }
-
-  prove keeps_items(source + target, moved.source.items + moved.target.items, new_index)
-  prove roles.lists_positions(after, :partner, moved.source.selection)
-  prove roles.lists_positions(after, :selected, moved.target.selection.map(at => split + at))
-  moved
-}
-
-fn item_at<T: Copy>(source: [T], target: [T], joined_index: Int) -> T {
-  if joined_index < source.size { source[joined_index] } else { target[joined_index - source.size] }
-}
-
-fn place_of(joined_index: Int, split: Int) -> Place {
-  if joined_index < split { :source(joined_index) } else { :target(joined_index - split) }
 }

@@ -2,6 +2,7 @@
 // decides which role each position will have afterward. That list of roles is called a layout. The
 // second stage, which is here, hands each role's new positions to its items in order. So whatever a
 // layout says, items with the same role can't overtake each other.
+part proofs/matchings
 
 // In a swap, the partners are the items that the selected ones trade places with.
 pub type Role = selected | partner | other | locked
@@ -59,6 +60,8 @@ pub fn positions_of(roles: [Role], wanted: Role) -> List<Int> {
   positions
 }
 
+// The claims above are written in these terms.
+
 pub spec fn same_counts(a: [Role], b: [Role]) -> Bool {
   a.size == b.size and every role: Role { a.count_of(role) == b.count_of(role) }
 }
@@ -84,63 +87,4 @@ pub spec fn lists_positions(roles: [Role], role: Role, positions: [Int]) -> Bool
   (every at in positions { 0 <= at < roles.size and roles[at] == role })
     and (every at in 0..roles.size { roles[at] != role or positions.has(at) })
     and every k in 1..positions.size { positions[k - 1] < positions[k] }
-}
-
-pub proof fn counts_add_up(roles: [Role]) {
-  claim roles.size
-    == roles.count_of(:selected)
-      + roles.count_of(:partner)
-      + roles.count_of(:other)
-      + roles.count_of(:locked)
-}
-
-pub proof fn counts_grow(roles: [Role], role: Role, i: Int, j: Int) {
-  require 0 <= i <= j <= roles.size
-  claim roles[..i].count_of(role) <= roles[..j].count_of(role)
-  claim if i < j and roles[i] == role { roles[..i].count_of(role) < roles[..j].count_of(role) }
-}
-
-// Items with the same role keep their order, and no two items get the same position.
-pub proof fn matching_keeps_order(from: [Role], to: [Role], matches: [Int]) {
-  require is_matching(from, to, matches)
-  claim every j in 0..from.size {
-    every i in 0..j {
-      if from[i] == from[j] { matches[i] < matches[j] } else { matches[i] != matches[j] }
-    }
-  }
-
-  prove every j in 0..from.size {
-    every i in 0..j {
-      if from[i] == from[j] { matches[i] < matches[j] }
-    }
-  } by {
-    counts_grow(from, from[i], i, j)
-    if matches[j] <= matches[i] { counts_grow(to, from[i], matches[j], matches[i]) }
-  }
-}
-
-// A position has only one match.
-pub proof fn match_is_unique(from: [Role], i: Int, to: [Role], j: Int, k: Int) {
-  require is_match(from, i, to, j), is_match(from, i, to, k)
-  claim j == k
-
-  counts_grow(to, from[i], min(j, k), max(j, k))
-}
-
-pub proof fn matchings_undo_each_other(from: [Role], to: [Role], there: [Int], back: [Int]) {
-  require is_matching(from, to, there), is_matching(to, from, back)
-  claim every i in 0..from.size { back[there[i]] == i } by {
-    match_is_unique(to, there[i], from, back[there[i]], i)
-  }
-}
-
-pub proof fn matching_keeps_locks(from: [Role], to: [Role], matches: [Int]) {
-  require is_matching(from, to, matches), same_locks(from, to)
-  claim every i in 0..from.size {
-    if from[i] == :locked { matches[i] == i }
-  } by {
-    match_is_unique(from, i, to, matches[i], i)
-  }
-
-  prove every i in 0..=from.size { from[..i].count_of(:locked) == to[..i].count_of(:locked) }
 }

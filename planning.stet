@@ -1,0 +1,73 @@
+// Chooses the layout that each kind of move leads to.
+part of reorder
+
+fn layout_after(before: [Role], wanted: Move) -> List<Role> {
+  proved require has_gap(before.size, wanted) and before.has(:selected) and not before.has(:partner)
+  claim roles.same_counts(before, result) and roles.same_locks(before, result)
+  claim has_new_depths(before, wanted, result)
+
+  layout.at_depths(before, depths_after(before, layout.depths(before), wanted))
+}
+
+fn depths_after(before: [Role], depths: [Int], wanted: Move) -> List<Int> {
+  proved require has_gap(before.size, wanted) and before.has(:selected)
+  proved require layout.are_depths(before, depths) and layout.fit(before, depths)
+  claim layout.fit(before, result)
+  claim every k in 0..depths.size { result[k] == depth_after(before, wanted, depths[k]) }
+
+  deepest = count(before, :other)
+  match wanted {
+    :nudge_up => depths.map(depth => max(depth - 1, 0))
+    :nudge_down => depths.map(depth => min(depth + 1, deepest))
+    :to_start => List.filled(depths.size, 0)
+    :to_end => List.filled(depths.size, deepest)
+    :drop(gap) => List.filled(depths.size, count(before[..gap], :other))
+    :gather => List.filled(depths.size, depths[0])
+  }
+}
+
+// The layout after a transfer, for two lists that are joined at `old_split`.
+fn transferred(before: [Role], old_split: Int, leaving: Int, gap: Int) -> List<Role> {
+  proved require has_sides(before, old_split, :selected, :other)
+  proved require leaving == before.count_of(:selected) and 0 <= gap <= before.size - old_split
+  claim crosses(before, old_split, result, old_split - leaving)
+  claim layout.is_block(result, old_split - leaving + gap, old_split + gap)
+
+  prove before == before[..old_split] + before[old_split..]
+  prove before[old_split..].count_of(:selected) == 0
+  prove before.count_of(:partner) == 0 and before.count_of(:locked) == 0
+  proof roles.counts_add_up(before)
+  proof roles.counts_add_up(before[..old_split])
+  prove depth_at(before, old_split) == old_split - leaving
+  after = layout.block(old_split - leaving + gap, leaving, before.size - old_split - gap)
+  proof roles.counts_add_up(after)
+  prove depth_at(after, old_split - leaving) == old_split - leaving
+  after
+}
+
+// Trades each list's part of the layout by itself, so that no unselected item changes lists.
+fn traded_between(before: [Role], old_split: Int, selected: Int, partners: Int) -> List<Role> {
+  proved require has_sides(before, old_split, :selected, :partner)
+  proved require selected == before.count_of(:selected) and selected > 0
+  proved require partners == before.count_of(:partner) and partners > 0
+  claim crosses(before, old_split, result, old_split - selected + partners)
+  claim if selected == partners { layout.is_flipped(before, result) }
+
+  (ours, theirs) = (before[..old_split], before[old_split..])
+  prove before == ours + theirs
+  prove ours.count_of(:partner) == 0 and ours.count_of(:locked) == 0
+  prove theirs.count_of(:selected) == 0 and theirs.count_of(:locked) == 0
+  prove ours.count_of(:selected) == selected and theirs.count_of(:partner) == partners
+  new_ours = layout.traded(ours, selected, partners)
+  new_theirs = layout.traded(theirs, selected, partners)
+  proof roles.counts_add_up(ours)
+  proof roles.counts_add_up(theirs)
+  proof roles.counts_add_up(new_ours)
+  proof roles.counts_add_up(new_theirs)
+  prove new_ours.size == old_split - selected + partners
+  prove every role in new_ours { role is :other | :partner }
+  prove every role in new_theirs { role is :other | :selected }
+  prove if selected == partners { layout.is_flipped(ours, new_ours) }
+  prove if selected == partners { layout.is_flipped(theirs, new_theirs) }
+  new_ours + new_theirs
+}
