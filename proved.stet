@@ -11,6 +11,9 @@ pub fn move(
   locked: [Bool],
   wanted: Move,
 ) -> Outcome<Reordered<Int>> {
+  claim never panics
+  claim terminates
+
   reorder.move(items, (at, _) => says(selected, at), (at, _) => says(locked, at), wanted)
 }
 
@@ -20,6 +23,9 @@ pub fn swap_within(
   partners: [Bool],
   locked: [Bool],
 ) -> Outcome<Reordered<Int>> {
+  claim never panics
+  claim terminates
+
   reorder.swap_within(
     items,
     (at, _) => says(selected, at),
@@ -35,6 +41,9 @@ pub fn transfer(
   target: [Int],
   gap: Int,
 ) -> Outcome<Exchanged<Int>> {
+  claim never panics
+  claim terminates
+
   reorder.transfer(source, (at, _) => says(selected, at), (at, _) => says(locked, at), target, gap)
 }
 
@@ -44,6 +53,9 @@ pub fn swap_between(
   selected: [Place],
   locked: [Place],
 ) -> Outcome<Exchanged<Int>> {
+  claim never panics
+  claim terminates
+
   reorder.swap_between(
     source,
     target,

@@ -85,8 +85,10 @@ pub fn move<T: Copy>(
     :blocked(:selected_item_is_locked) => bad_selection
     :unchanged(:nothing_selected) => not bad_selection and not was.has(:selected)
     // Leaving every item where it is gives what was asked for.
-    :unchanged(:already_there) | :blocked(:locks_in_the_way) =>
-      was.has(:selected) and does_move(was, wanted, range_list(0, items.size))
+    :unchanged(:already_there) | :blocked(:locks_in_the_way) => not bad_gap
+      and not bad_selection
+      and was.has(:selected)
+      and does_move(was, wanted, range_list(0, items.size))
     else => false
   }
 
