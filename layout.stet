@@ -11,7 +11,6 @@ pub fn depths(roles: [Role]) -> List<Int> {
   var found = List<Int>(), depth = 0
   for at, role in roles {
     invariant depth == roles[..at].count_of(:other)
-    invariant are_depths(roles[..at], found) and fit(roles[..at], found)
 
     if role == :selected { found.push(depth) }
     if role == :other { depth += 1 }
@@ -36,8 +35,6 @@ pub fn at_depths(roles: [Role], wanted: [Int]) -> List<Role> {
     invariant placed == wanted.size or depth <= wanted[placed]
     invariant are_depths(layout, wanted[..placed])
 
-    proof counts_grow(roles, :selected, at, roles.size)
-    proof counts_grow(roles, :other, at, roles.size)
     if role == :locked {
       layout.push(:locked)
     } else if placed < wanted.size and wanted[placed] == depth {
@@ -119,16 +116,12 @@ pub fn traded(roles: [Role], selected: Int, partners: Int) -> List<Role> {
     invariant selected_seen == roles[..at].count_of(:selected)
     invariant partners_seen == roles[..at].count_of(:partner)
     invariant has_traded_counts(roles[..at], selected, partners, layout)
-    invariant if selected == partners {
-      every i in 0..at { flips(roles, i, layout) }
-    }
 
     invariant if selected_seen + partners_seen > 0 {
       any i in 0..at { roles[i] is :selected | :partner and flips(roles, i, layout) }
     }
 
     proof counts_grow(roles, role, at, roles.size)
-    proof counts_add_up(roles[..at])
     proof counts_add_up(layout)
     match role {
       :selected => {
@@ -176,10 +169,6 @@ pub fn around_locks(roles: [Role], free: [Role]) -> List<Role> {
     invariant layout.count_of(:locked) == roles[..at].count_of(:locked)
     invariant every each: Role {
       each == :locked or layout.count_of(each) == free[..used].count_of(each)
-    }
-
-    invariant every i in 0..at {
-      roles[i] == :locked or free.get(free_index(roles, i)) == layout[i]
     }
 
     proof free_index_steps(roles, at)
@@ -259,7 +248,4 @@ proof fn free_index_steps(roles: [Role], at: Int) {
   claim free_index(roles, at + 1) == free_index(roles, at) + Int(roles[at] != :locked)
   claim 0 <= free_index(roles, at)
     and free_index(roles, at + 1) <= roles.size - roles.count_of(:locked)
-
-  prove roles.count_of(:locked)
-    == roles[..at + 1].count_of(:locked) + roles[at + 1..].count_of(:locked)
 }

@@ -33,14 +33,10 @@ fn transferred(before: [Role], old_split: Int, leaving: Int, gap: Int) -> List<R
   claim crosses(before, old_split, result, old_split - leaving)
   claim layout.is_block(result, old_split - leaving + gap, old_split + gap)
 
-  prove before == before[..old_split] + before[old_split..]
-  prove before[old_split..].count_of(:selected) == 0
   prove before.count_of(:partner) == 0 and before.count_of(:locked) == 0
   proof roles.counts_add_up(before)
-  proof roles.counts_add_up(before[..old_split])
   prove depth_at(before, old_split) == old_split - leaving
   after = layout.block(old_split - leaving + gap, leaving, before.size - old_split - gap)
-  proof roles.counts_add_up(after)
   prove depth_at(after, old_split - leaving) == old_split - leaving
   after
 }

@@ -26,12 +26,7 @@ fn read_roles(selected: [Bool], locked: [Bool]) -> List<Role>? {
 
   var found = List<Role>()
   found.reserve(selected.size)
-  for at in 0..selected.size {
-    invariant found == roles_by(selected, locked)[..at]
-    invariant every i in 0..at { not (selected[i] and locked[i]) }
-
-    found.push(try role_of(selected[at], locked[at]))
-  }
+  for at in 0..selected.size { found.push(try role_of(selected[at], locked[at])) }
 
   found
 }

@@ -100,6 +100,8 @@ pub fn move<T: Copy>(
   after = layout_after(before, wanted)
   if after != before {
     moved = rearrange(items, before, after)
+
+    // Having the right depths puts each selected item on the right side of each other one.
     proof new_depths_do_move(before, wanted, after, moved.new_index)
     return :moved(moved)
   }

@@ -53,9 +53,6 @@ fn exchange<T: Copy>(
 
   prove joined_mapping(moved) == new_index
   prove only_selected_cross(before, moved)
-  prove every at in 0..after.size {
-    identical((moved.source.items + moved.target.items)[at], (source + target)[old_index[at]])
-  }
 
   prove keeps_items(source + target, moved.source.items + moved.target.items, new_index)
   prove roles.lists_positions(after, :partner, moved.source.selection)

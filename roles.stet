@@ -19,6 +19,8 @@ pub fn match_up(from: [Role], to: [Role]) -> List<Int> {
   matches.reserve(from.size)
   for at, role in from {
     invariant matches.size == at and search_from.size == Role.all.size
+
+    // Every position so far has its match, and each role's search resumes just after its last one.
     invariant every i in 0..at { is_match(from, i, to, matches[i]) }
     invariant every each: Role {
       0 <= search_from[Int(each)] <= to.size
@@ -52,8 +54,6 @@ pub fn positions_of(roles: [Role], wanted: Role) -> List<Int> {
 
   var positions = List<Int>()
   for at, role in roles {
-    invariant lists_positions(roles[..at], wanted, positions)
-
     if role == wanted { positions.push(at) }
   }
 

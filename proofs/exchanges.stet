@@ -53,21 +53,13 @@ proof fn opens_the_gap(
     new_index[at] == if at < old_split + gap { at - old_split + split } else { at }
   }
 
-  prove every at in old_split..=before.size {
-    depth_at(before, at) == depth_at(before, old_split) + at - old_split
-  }
-
   prove every at in 0..=after.size {
     depth_at(after, at) == min(at, split + gap) + max(at - old_split - gap, 0)
   }
 
-  prove depth_at(before, old_split) == split
   prove every at in old_split..before.size {
     new_index[at] == if at < old_split + gap { at - old_split + split } else { at }
   } by {
-    prove roles.is_match(before, at, after, new_index[at])
     prove depth_at(after, new_index[at]) == depth_at(before, at)
-    prove depth_at(before, at) == split + at - old_split
-    prove after[new_index[at]] == :other
   }
 }

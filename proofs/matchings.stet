@@ -38,8 +38,6 @@ pub proof fn matching_keeps_order(from: [Role], to: [Role], matches: [Int]) {
 pub proof fn match_is_unique(from: [Role], i: Int, to: [Role], j: Int, k: Int) {
   require is_match(from, i, to, j), is_match(from, i, to, k)
   claim j == k
-
-  counts_grow(to, from[i], min(j, k), max(j, k))
 }
 
 pub proof fn matchings_undo_each_other(from: [Role], to: [Role], there: [Int], back: [Int]) {

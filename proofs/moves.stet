@@ -39,15 +39,11 @@ spec fn has_new_depths(before: [Role], wanted: Move, after: [Role]) -> Bool {
 proof fn depth_tells_side(was: [Role], other: Int, gap: Int) {
   require 0 <= other < was.size, was[other] == :other, 0 <= gap <= was.size
   claim (other < gap) == (depth_at(was, other) < depth_at(was, gap))
-
-  roles.counts_grow(was, :other, min(other, gap), max(other, gap))
 }
 
 proof fn depth_tells_between(was: [Role], from: Int, to: Int) {
   require 0 <= from <= to <= was.size
   claim (any at in from..to { was.get(at) == :other }) == (depth_at(was, from) < depth_at(was, to))
-
-  roles.counts_grow(was, :other, from, to)
 }
 
 proof fn depth_tells_order(was: [Role], wanted: Move, other: Int, selected: Int) {
@@ -56,11 +52,9 @@ proof fn depth_tells_order(was: [Role], wanted: Move, other: Int, selected: Int)
   claim belongs_before(was, wanted, other, selected)
     == (depth_at(was, other) < depth_after(was, wanted, depth_at(was, selected)))
 
-  depth_tells_side(was, other, selected)
   depth_tells_side(was, other, was.size)
   depth_tells_between(was, min(other, selected) + 1, max(other, selected))
   if wanted is :drop(gap) { depth_tells_side(was, other, gap) }
-  depth_tells_side(was, other, was.find_where(role => role == :selected) else 0)
 }
 
 proof fn new_depths_do_move(before: [Role], wanted: Move, after: [Role], new_index: [Int]) {
