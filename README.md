@@ -1,3 +1,99 @@
 # reorder
 
-Pure functions that move scattered selections within or between lists, working around locked items.
+Pure functions that nudge, gather, drop and swap scattered selections within or between lists, as a layer panel or a playlist needs. They work around locked items, and say where everything went.
+
+Add the package with `stet add PATH/TO/THIS/FOLDER you/reorder`, and then:
+
+```stet
+import you/reorder
+
+data Layer { name: Text, is_locked: Bool = false }
+
+fn main() {
+  layers: List<Layer> = [
+    Layer { name: "title" },
+    Layer { name: "grid", is_locked: true },
+    Layer { name: "bird" },
+    Layer { name: "tree" },
+    Layer { name: "cloud" },
+  ]
+  selection = Set.of([2, 4])
+
+  // Each test is given an item's index and the item.
+  match reorder.move(layers, (at, _) => selection.has(at), (_, layer) => layer.is_locked, :to_start) {
+    :moved(moved) => {
+      Console.print(moved.items.map(layer => layer.name).join(" "))  // bird grid cloud title tree
+      Console.print("{moved.selection}")  // [0, 2]
+      Console.print("{moved.new_index}")  // [3, 1, 0, 4, 2]
+    }
+    :unchanged(why) => Console.print("nothing to do: {why.name}")
+    :blocked(why) => Console.print("blocked: {why.name}")
+  }
+}
+```
+
+demo/main.stet is a small layer panel to start from. `stet build demo/main.stet -o tmp/demo` builds it.
+
+## Within a list
+
+In these pictures, capitals are selected and digits are locked. A locked item keeps its index, and the rest flow around it.
+
+`move(items, is_selected, is_locked, wanted)` makes one of these moves:
+
+| `wanted` | What it does | `aB1cDe` becomes |
+|-|-|-|
+| `:nudge_up` | Each selected item passes one unselected, unlocked item toward index 0, if it can | `Ba1Dce` |
+| `:nudge_down` | The same toward the end | `ac1BeD` |
+| `:to_start` | Moves the selection to the start | `BD1ace` |
+| `:to_end` | Moves it to the end | `ac1eBD` |
+| `:gather` | Closes it up behind its first item | `aB1Dce` |
+| `:drop(4)` | Drops it into the gap before index 4 | `ac1BDe` |
+
+Gaps run from 0 to the list's size, and are counted as the user sees them, with the selected items still in place.
+
+`swap_within(items, is_selected, is_partner, is_locked)` has the selected items trade places with their partners, first with first, second with second and so on. If one side has more, its extra items follow the last one that got a place. Swapping `ABC` with `X` turns `ABCmX` into `XmABC`.
+
+Both give the new `items`, the selected items' new indexes as `selection`, and `new_index`, where the item that was at `i` is now at `new_index[i]`.
+
+## Between two lists
+
+| Call | Example |
+|-|-|
+| `transfer(source, is_selected, is_locked, target, gap)` | With gap 1, `aBcD` and `xy` become `ac` and `xBDy` |
+| `swap_between(source, target, is_selected, is_locked)` | `aBc` and `XwY` become `aXYc` and `Bw` |
+
+The tests of `swap_between` are given a place, `:source(i)` or `:target(i)`, instead of an index. Both calls give a `source` and a `target`, each with its new `items`, its `selection` and `new_place`, where that list's old item `i` is now at `new_place[i]`.
+
+Locked items never leave their list, but their indexes shift as it closes up or makes room. Pass two different lists: to drop a selection into its own list, use `move`.
+
+## When nothing moves
+
+| Outcome | Why |
+|-|-|
+| `:unchanged(:nothing_selected)` | No item is selected |
+| `:unchanged(:already_there)` | The selection is where the move would put it, as when it's nudged against the end of the list |
+| `:blocked(:locks_in_the_way)` | Nothing can move, though something would if no item were locked |
+| `:blocked(:selected_item_is_locked)` | A selected item or a partner is locked. To move the rest anyway, have `is_selected` leave locked items out |
+| `:blocked(:no_such_gap)` | The gap isn't in the list |
+| `:blocked(:nothing_to_swap_with)` | Only one side of a swap has any items |
+| `:blocked(:selections_overlap)` | An item is both selected and a partner |
+
+## What's proved
+
+For lists of any size, with any selection and any locks:
+
+- No item is lost or copied, and each is where the mapping says.
+- The selected items keep their order, and so do the others. In a swap, each side keeps its own order. Within a list, "the others" leaves out the locked items, since items flow past those.
+- Within a list, a locked item keeps its index. Between lists, the selected items change lists, and no other item does.
+- The new selection is just the items that were selected.
+- A nudge, a move to an end, a gather, a drop and a transfer put the selection where this page says. So does a swap whose sides are the same size.
+- `:moved` means that some item has a new position. Any other outcome means that its reason holds, except that the proof doesn't tell `:already_there` from `:locks_in_the_way`. For both, it shows that the move would leave every item where it is.
+- Every call returns, and doesn't panic unless your tests do or memory runs out.
+
+The claims are in reorder.stet, and rules.stet defines their terms. They're checked for lists of Int, and for tests that have no side effects. The code is the same for any type, and only passes items to your tests and copies them.
+
+## What's only tested
+
+Where the items of an uneven swap land, the choice between `:already_there` and `:locks_in_the_way`, and which reason is given when several hold. The tests compare all four functions with a plain model, on every short list and on longer random ones.
+
+A call takes time in proportion to the lists' size, plus the cost of your tests, which are asked about each item at most once. On a million Ints the slowest took about 60 ms. The new lists hold copies of the items, so wrap large ones in `Frozen`.

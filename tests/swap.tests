@@ -17,6 +17,7 @@ test "selections of one size trade places between lists, and nothing else moves"
 }
 
 test "a larger selection's extra items follow the last one that got a place" {
+  expect swapped_between("aBc", "XwY") == "aXYc/Bw"
   expect swapped_between("aBc", "XwYZ1") == "aXYZc/Bw1"
   expect swapped_between("AbCdE", "XwYv") == "XbYd/AwCEv"
 }
