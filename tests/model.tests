@@ -1,36 +1,7 @@
 // Compares the package with a slow, plain model, which shuffles the items themselves as a person
 // would. The model calls nothing of the package's.
 import reorder { Exchanged, Move, Outcome, Place, Reordered, Side }
-
-type Kind = plain | selected | locked | selected_and_locked
-
-// An item's id is unique, so that the model can search for where it went.
-data Item { id: Int, is_selected: Bool, is_locked: Bool }
-
-fn items_of(kinds: [Kind], first_id: Int = 0) -> List<Item> {
-  List.filled_by(kinds.size, at => Item {
-    id: first_id + at,
-    is_selected: kinds[at] is :selected | :selected_and_locked,
-    is_locked: kinds[at] is :locked | :selected_and_locked,
-  })
-}
-
-// Returns every list of up to `longest` items.
-fn small_lists(longest: Int) -> List<List<Kind>> {
-  var lists: List<List<Kind>> = [[]], at = 0
-  while lists[at].size < longest {
-    for kind in Kind.all { lists.push(lists[at] + [kind]) }
-    at += 1
-  }
-
-  lists
-}
-
-// Includes a bad gap at each end.
-fn all_moves(size: Int) -> List<Move> {
-  fixed: List<Move> = [:nudge_up, :nudge_down, :to_start, :to_end, :gather]
-  fixed + List.filled_by(size + 3, at => Move.drop(at - 1))
-}
+import ./items { Item, Kind, Movable, all_moves, items_of, small_lists }
 
 fn selected(items: [Item]) -> List<Item> { items.filter(item => item.is_selected) }
 
@@ -110,10 +81,6 @@ fn check_moves(kinds: [Kind]) {
 test "every move of every short list matches the model" {
   for kinds in small_lists(6) { check_moves(kinds) }
 }
-
-// One item that's both selected and locked blocks a whole move, so a long list would seldom move if
-// it could have those. The short lists cover them.
-type Movable = Kind where it != :selected_and_locked
 
 test "every move of a longer list matches the model" (kinds: List<Movable>) {
   check_moves(kinds.map(kind => kind))

@@ -1,0 +1,112 @@
+// A caller's test may be slow or have side effects, so it's asked about each item at most once,
+// whatever the outcome. It also has to be given each item along with that item's own position.
+import reorder { Place }
+import ./items { Item, Kind, Movable, all_moves, items_of, small_lists }
+
+// The questions that one test was asked. A position is counted through both lists, like an id.
+type Questions { positions: List<Int> = [] }
+
+fn Questions.answer(edit self, at: Int, item: Item, answer: Bool) -> Bool {
+  expect at == item.id and not @positions.has(at)
+  @positions.push(at)
+  answer
+}
+
+fn check_moves(kinds: [Kind]) {
+  items = items_of(kinds)
+  for wanted in all_moves(items.size) {
+    var selected = Questions {}, locked = Questions {}
+    _ = reorder.move(
+      items,
+      (at, item) => selected.answer(at, item, item.is_selected),
+      (at, item) => locked.answer(at, item, item.is_locked),
+      wanted,
+    )
+  }
+}
+
+fn check_swap_within(kinds: [Kind], partners: [Bool]) {
+  var selected = Questions {}, partner = Questions {}, locked = Questions {}
+  _ = reorder.swap_within(
+    items_of(kinds),
+    (at, item) => selected.answer(at, item, item.is_selected),
+    (at, item) => partner.answer(at, item, partners[at]),
+    (at, item) => locked.answer(at, item, item.is_locked),
+  )
+}
+
+fn check_transfers(source_kinds: [Kind], target_kinds: [Kind]) {
+  source = items_of(source_kinds)
+  target = items_of(target_kinds, source.size)
+  for gap in -1..=target.size + 1 {
+    var selected = Questions {}, locked = Questions {}
+    _ = reorder.transfer(
+      source,
+      (at, item) => selected.answer(at, item, item.is_selected),
+      (at, item) => locked.answer(at, item, item.is_locked),
+      target,
+      gap,
+    )
+
+    // These tests are only about the source.
+    expect (selected.positions + locked.positions).all(at => at < source.size)
+  }
+}
+
+fn joined_index(place: Place, source_size: Int) -> Int {
+  match place {
+    :source(at) => {
+      expect at < source_size
+      at
+    }
+    :target(at) => {
+      expect at >= 0
+      source_size + at
+    }
+  }
+}
+
+fn check_swap_between(source_kinds: [Kind], target_kinds: [Kind]) {
+  source = items_of(source_kinds)
+  var selected = Questions {}, locked = Questions {}
+  _ = reorder.swap_between(
+    source,
+    items_of(target_kinds, source.size),
+    (place, item) => selected.answer(joined_index(place, source.size), item, item.is_selected),
+    (place, item) => locked.answer(joined_index(place, source.size), item, item.is_locked),
+  )
+}
+
+test "a move asks about each item at most once" {
+  for kinds in small_lists(4) { check_moves(kinds) }
+}
+
+test "a swap within a list asks about each item at most once" {
+  for kinds in small_lists(4) {
+    for subset in 0..(1 << kinds.size) {
+      check_swap_within(kinds, List.filled_by(kinds.size, at => ((subset >> at) & 1) == 1))
+    }
+  }
+}
+
+test "a transfer or a swap between lists asks about each item at most once" {
+  lists = small_lists(3)
+  for source in lists {
+    for target in lists {
+      check_transfers(source, target)
+      check_swap_between(source, target)
+    }
+  }
+}
+
+test "longer lists are asked about at most once too" (
+  rows: List<(Movable, Bool)>,
+  others: List<Movable>,
+) {
+  kinds: List<Kind> = rows.map(row => row.0)
+  target: List<Kind> = others.map(kind => kind)
+  check_moves(kinds)
+  check_swap_within(kinds, rows.map(row => row == (:plain, true)))
+  check_transfers(kinds, target)
+  check_swap_between(kinds, target)
+}
