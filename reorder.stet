@@ -82,8 +82,8 @@ pub fn move<T: Copy>(
       and is_faithful(items, was, moved)
       and does_move(was, wanted, moved.new_index)
     :blocked(:no_such_gap) => bad_gap
-    :blocked(:selected_item_is_locked) => bad_selection
-    :unchanged(:nothing_selected) => not bad_selection and not was.has(:selected)
+    :blocked(:selected_item_is_locked) => not bad_gap and bad_selection
+    :unchanged(:nothing_selected) => not bad_gap and not bad_selection and not was.has(:selected)
     // Leaving every item where it is gives what was asked for.
     :unchanged(:already_there) | :blocked(:locks_in_the_way) => not bad_gap
       and not bad_selection
@@ -133,11 +133,13 @@ pub fn swap_within<T: Copy>(
   claim match result {
     :moved(moved) => not bad_selection
       and not overlap(own, others)
+      and own.has(true)
+      and others.has(true)
       and is_faithful(items, was, moved)
       and (was.count_of(:selected) != was.count_of(:partner) or trades_places(was, moved.new_index))
     :blocked(:selected_item_is_locked) => bad_selection
-    :blocked(:selections_overlap) => overlap(own, others)
-    :blocked(:nothing_to_swap_with) => own.has(true) != others.has(true)
+    :blocked(:selections_overlap) => not bad_selection and overlap(own, others)
+    :blocked(:nothing_to_swap_with) => not bad_selection and own.has(true) != others.has(true)
     :unchanged(:nothing_selected) => not own.has(true) and not others.has(true)
     else => false
   }
@@ -187,8 +189,8 @@ pub fn transfer<T: Copy>(
           and to == if at < gap { at } else { at + was.count_of(:selected) }
       }
     :blocked(:no_such_gap) => bad_gap
-    :blocked(:selected_item_is_locked) => bad_selection
-    :unchanged(:nothing_selected) => not own.has(true)
+    :blocked(:selected_item_is_locked) => not bad_gap and bad_selection
+    :unchanged(:nothing_selected) => not bad_gap and not own.has(true)
     else => false
   }
 
@@ -229,7 +231,7 @@ pub fn swap_between<T: Copy>(
       and (was.count_of(:selected) != was.count_of(:partner)
         or trades_places(was, joined_mapping(moved)))
     :blocked(:selected_item_is_locked) => bad_selection
-    :blocked(:nothing_to_swap_with) => was.has(:selected) != was.has(:partner)
+    :blocked(:nothing_to_swap_with) => not bad_selection and was.has(:selected) != was.has(:partner)
     :unchanged(:nothing_selected) => not was.has(:selected) and not was.has(:partner)
     else => false
   }
