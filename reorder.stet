@@ -73,6 +73,7 @@ pub fn move<T: Copy>(
   wanted: Move,
 ) -> Outcome<Reordered<T>> {
   spec was = roles_by(answers(items, is_selected), answers(items, is_locked))
+  spec if_unlocked = roles_by(answers(items, is_selected), items.map(_ => false))
   spec bad_gap = wanted is :drop(gap) and (gap < 0 or gap > items.size)
   spec bad_selection = overlap(answers(items, is_selected), answers(items, is_locked))
 
@@ -84,11 +85,12 @@ pub fn move<T: Copy>(
     :blocked(:no_such_gap) => bad_gap
     :blocked(:selected_item_is_locked) => not bad_gap and bad_selection
     :unchanged(:nothing_selected) => not bad_gap and not bad_selection and not was.has(:selected)
-    // Leaving every item where it is gives what was asked for.
     :unchanged(:already_there) | :blocked(:locks_in_the_way) => not bad_gap
       and not bad_selection
       and was.has(:selected)
-      and does_move(was, wanted, range_list(0, items.size))
+      and changes_nothing(was, wanted)
+      // The locks are blamed just if something would move without them.
+      and (result is :blocked(_)) != changes_nothing(if_unlocked, wanted)
     else => false
   }
 
@@ -108,11 +110,10 @@ pub fn move<T: Copy>(
 
   proof new_depths_do_move(before, wanted, after, range_list(0, items.size))
   unlocked = layout.unlocked(before)
-  if layout_after(unlocked, wanted) == unlocked {
-    :unchanged(:already_there)
-  } else {
-    :blocked(:locks_in_the_way)
-  }
+  unhindered = layout_after(unlocked, wanted)
+  prove unlocked == if_unlocked
+  proof same_layout_changes_nothing(unlocked, wanted, unhindered, match_up(unlocked, unhindered))
+  if unhindered == unlocked { :unchanged(:already_there) } else { :blocked(:locks_in_the_way) }
 }
 
 // The selected items trade places with their partners in the same list, first with first, second

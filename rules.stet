@@ -86,6 +86,11 @@ spec fn does_move(was: [Role], wanted: Move, new_index: [Int]) -> Bool {
   }
 }
 
+// Leaving every item where it is gives what was asked for.
+spec fn changes_nothing(was: [Role], wanted: Move) -> Bool {
+  does_move(was, wanted, range_list(0, was.size))
+}
+
 // Marks the items of a second selection as partners.
 spec fn with_partners(was: [Role], partners: [Bool]) -> [Role] {
   range_list(0, was.size)

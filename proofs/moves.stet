@@ -72,3 +72,45 @@ proof fn new_depths_do_move(before: [Role], wanted: Move, after: [Role], new_ind
     depth_tells_side(after, new_index[other], new_index[selected])
   }
 }
+
+// Indexes that ascend and stay inside the list have no room to be anything but 0, 1, 2 and so on.
+proof fn ascending_stays_put(new_index: [Int]) {
+  require every to in new_index { 0 <= to < new_index.size }
+  require every at in 1..new_index.size { new_index[at - 1] < new_index[at] }
+  claim every at in 0..new_index.size { new_index[at] == at }
+
+  prove every at in 0..new_index.size { new_index[at] >= at }
+  prove every back in 0..new_index.size {
+    new_index[new_index.size - 1 - back] <= new_index.size - 1 - back
+  }
+
+  prove every at in 0..new_index.size { new_index[at] <= at } by {
+    back = new_index.size - 1 - at
+    prove new_index[new_index.size - 1 - back] <= new_index.size - 1 - back
+  }
+}
+
+// In a list with no locks, comparing the layouts tells whether a move changes anything.
+proof fn same_layout_changes_nothing(
+  before: [Role],
+  wanted: Move,
+  after: [Role],
+  new_index: [Int],
+) {
+  require every role in before { role is :selected | :other }
+  require has_new_depths(before, wanted, after), after.size == before.size
+  require roles.is_matching(before, after, new_index)
+  claim (after == before) == changes_nothing(before, wanted)
+
+  if after == before {
+    new_depths_do_move(before, wanted, after, range_list(0, before.size))
+  }
+
+  if changes_nothing(before, wanted) {
+    new_depths_do_move(before, wanted, after, new_index)
+    roles.matching_keeps_order(before, after, new_index)
+    prove every at in 1..before.size { new_index[at - 1] < new_index[at] }
+    ascending_stays_put(new_index)
+    prove every at in 0..before.size { after[at] == before[at] }
+  }
+}
