@@ -100,6 +100,7 @@ pub fn traded(roles: [Role], selected: Int, partners: Int) -> List<Role> {
   proved require selected > 0 and roles.count_of(:selected) <= selected
   proved require partners > 0 and roles.count_of(:partner) <= partners
   claim has_traded_counts(roles, selected, partners, result)
+  claim is_traded(roles, selected, partners, result)
   claim if selected == partners {
     every at in 0..roles.size { flips(roles, at, result) }
   }
@@ -116,6 +117,7 @@ pub fn traded(roles: [Role], selected: Int, partners: Int) -> List<Role> {
     invariant selected_seen == roles[..at].count_of(:selected)
     invariant partners_seen == roles[..at].count_of(:partner)
     invariant has_traded_counts(roles[..at], selected, partners, layout)
+    invariant every i in 0..=at { starts_with_trade(roles[..i], selected, partners, layout) }
 
     invariant if selected_seen + partners_seen > 0 {
       any i in 0..at { roles[i] is :selected | :partner and flips(roles, i, layout) }
@@ -158,6 +160,8 @@ pub fn around_locks(roles: [Role], free: [Role]) -> List<Role> {
     roles[at] == :locked or free.get(free_index(roles, at)) == result[at]
   }
 
+  claim every at in 0..=roles.size { has_free_counts(roles, at, free, result) }
+
   proof counts_add_up(roles)
   proof counts_add_up(free)
   var layout = List<Role>(), used = 0
@@ -170,6 +174,8 @@ pub fn around_locks(roles: [Role], free: [Role]) -> List<Role> {
     invariant every each: Role {
       each == :locked or layout.count_of(each) == free[..used].count_of(each)
     }
+
+    invariant every i in 0..=at { has_free_counts(roles, i, free, layout) }
 
     proof free_index_steps(roles, at)
     if role == :locked {
@@ -212,11 +218,37 @@ pub spec fn has_traded_counts(roles: [Role], selected: Int, partners: Int, layou
     and layout.count_of(:locked) == 0
 }
 
+// How many positions these roles fill once they've been traded.
+pub spec fn traded_size(roles: [Role], selected: Int, partners: Int) -> Int {
+  roles.count_of(:other)
+    + arrived(roles.count_of(:selected), selected, partners)
+    + arrived(roles.count_of(:partner), partners, selected)
+}
+
+pub spec fn starts_with_trade(roles: [Role], selected: Int, partners: Int, layout: [Role]) -> Bool {
+  end = traded_size(roles, selected, partners)
+  0 <= end <= layout.size and has_traded_counts(roles, selected, partners, layout[..end])
+}
+
+// Wherever the roles are cut, the layout starts with what arrives in the places before the cut.
+pub spec fn is_traded(roles: [Role], selected: Int, partners: Int, layout: [Role]) -> Bool {
+  every at in 0..=roles.size { starts_with_trade(roles[..at], selected, partners, layout) }
+}
+
 // An item's index once the locked items are left out.
 pub spec fn free_index(roles: [Role], at: Int) -> Int {
   require 0 <= at <= roles.size
 
   at - roles[..at].count_of(:locked)
+}
+
+// Apart from the locks, the layout has the same roles before this index as `free` has.
+pub spec fn has_free_counts(roles: [Role], at: Int, free: [Role], layout: [Role]) -> Bool {
+  0 <= at <= min(roles.size, layout.size)
+    and 0 <= free_index(roles, at) <= free.size
+    and every role: Role {
+      role == :locked or layout[..at].count_of(role) == free[..free_index(roles, at)].count_of(role)
+    }
 }
 
 pub spec fn flipped(role: Role) -> Role {

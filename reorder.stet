@@ -137,6 +137,7 @@ pub fn swap_within<T: Copy>(
       and own.has(true)
       and others.has(true)
       and is_faithful(items, was, moved)
+      and does_swap(was, moved.new_index)
       and (was.count_of(:selected) != was.count_of(:partner) or trades_places(was, moved.new_index))
     :blocked(:selected_item_is_locked) => bad_selection
     :blocked(:selections_overlap) => not bad_selection and overlap(own, others)
@@ -158,8 +159,10 @@ pub fn swap_within<T: Copy>(
   if selected == 0 and partners == 0 { return :unchanged(:nothing_selected) }
   if selected == 0 or partners == 0 { return :blocked(:nothing_to_swap_with) }
 
-  after = layout.around_locks(before, layout.traded(before, selected, partners))
+  free = layout.traded(before, selected, partners)
+  after = layout.around_locks(before, free)
   moved = rearrange(items, before, after)
+  proof trading_does_swap(before, free, after, moved.new_index)
   proof if selected == partners { flipping_trades_places(before, after, moved.new_index) }
   :moved(moved)
 }

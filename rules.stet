@@ -109,10 +109,39 @@ spec fn are_counterparts(was: [Role], i: Int, j: Int) -> Bool {
   }
 }
 
-// What a swap means when both sides have the same number of items.
+// When both sides of a swap have the same number of items, each gets its counterpart's very index.
 spec fn trades_places(was: [Role], new_index: [Int]) -> Bool {
   new_index.size == was.size and every i in 0..was.size {
     every j in 0..was.size { not are_counterparts(was, i, j) or new_index[i] == j }
+  }
+}
+
+// The item at `i` goes to the place of the one at `j`. The nth item of one side of a swap takes the
+// place of the other side's nth, or of its last if there is no nth. An `other` item keeps its own.
+spec fn takes_place_of(was: [Role], i: Int, j: Int) -> Bool {
+  require 0 <= i < was.size, 0 <= j < was.size
+
+  match (was[i], was[j]) {
+    (:selected, :partner) | (:partner, :selected) =>
+      was[..j].count_of(was[j]) == min(was[..i].count_of(was[i]), was.count_of(was[j]) - 1)
+    (:other, :other) => i == j
+    else => false
+  }
+}
+
+// What a swap means for sides of any size: the items end up in the order of the places that they
+// take. Those that share a place keep their order, so this leaves only one possible result.
+spec fn does_swap(was: [Role], new_index: [Int]) -> Bool {
+  new_index.size == was.size and every i in 0..was.size {
+    every j in 0..was.size {
+      every later in 0..was.size {
+        every earlier in 0..later {
+          if takes_place_of(was, i, earlier) and takes_place_of(was, j, later) {
+            new_index[i] < new_index[j]
+          }
+        }
+      }
+    }
   }
 }
 

@@ -1,4 +1,4 @@
-// Why flipping the roles of two selections of one size makes their items trade places.
+// Why a traded layout puts each item of a swap where rules.stet says.
 part of reorder
 
 proof fn flipped_counts(before: [Role], after: [Role], role: Role, at: Int) {
@@ -20,4 +20,75 @@ proof fn flipping_trades_places(before: [Role], after: [Role], new_index: [Int])
     flipped_counts(before, after, before[j], j)
     roles.match_is_unique(before, i, after, new_index[i], j)
   }
+}
+
+// Where the items that take the place at this index begin, in a layout without the locked items.
+spec fn place_start(before: [Role], at: Int) -> Int {
+  require 0 <= at <= before.size
+
+  layout.traded_size(before[..at], before.count_of(:selected), before.count_of(:partner))
+}
+
+spec fn is_swap_layout(before: [Role], free: [Role]) -> Bool {
+  before.count_of(:selected) > 0
+    and before.count_of(:partner) > 0
+    and layout.is_traded(before, before.count_of(:selected), before.count_of(:partner), free)
+}
+
+// An item lands before a cut just if the place that it takes is before that cut.
+proof fn lands_beside_cut(before: [Role], free: [Role], item: Int, to: Int, place: Int, cut: Int) {
+  require is_swap_layout(before, free), roles.is_match(before, item, free, to)
+  require 0 <= place < before.size, takes_place_of(before, item, place), 0 <= cut <= before.size
+  claim (to < place_start(before, cut)) == (place < cut)
+
+  (role, start) = (before[item], place_start(before, cut))
+  prove layout.starts_with_trade(
+    before[..cut],
+    before.count_of(:selected),
+    before.count_of(:partner),
+    free,
+  )
+  rank_tells_side(before, item, before.size)
+  rank_tells_side(before, place, cut)
+  rank_tells_side(free, to, start)
+  roles.counts_grow(before, before[place], cut, before.size)
+}
+
+proof fn rank_tells_side(was: [Role], at: Int, cut: Int) {
+  require 0 <= at < was.size, 0 <= cut <= was.size
+  claim (at < cut) == (was[..at].count_of(was[at]) < was[..cut].count_of(was[at]))
+}
+
+proof fn trading_does_swap(before: [Role], free: [Role], after: [Role], new_index: [Int]) {
+  require is_swap_layout(before, free), roles.is_matching(before, after, new_index)
+  require roles.same_locks(before, after)
+  require every at in 0..before.size {
+    before[at] == :locked or free.get(layout.free_index(before, at)) == after[at]
+  }
+
+  require every at in 0..=before.size { layout.has_free_counts(before, at, free, after) }
+  claim does_swap(before, new_index)
+
+  prove every i in 0..before.size {
+    every j in 0..before.size {
+      every later in 0..before.size {
+        every earlier in 0..later {
+          if takes_place_of(before, i, earlier) and takes_place_of(before, j, later) {
+            new_index[i] < new_index[j]
+          }
+        }
+      }
+    }
+  } by {
+    prove layout.has_free_counts(before, new_index[i], free, after)
+    prove layout.has_free_counts(before, new_index[j], free, after)
+    lands_beside_cut(before, free, i, layout.free_index(before, new_index[i]), earlier, later)
+    lands_beside_cut(before, free, j, layout.free_index(before, new_index[j]), later, later)
+    if new_index[j] <= new_index[i] { free_index_grows(before, new_index[j], new_index[i]) }
+  }
+}
+
+proof fn free_index_grows(was: [Role], i: Int, j: Int) {
+  require 0 <= i <= j <= was.size
+  claim layout.free_index(was, i) <= layout.free_index(was, j)
 }
