@@ -86,7 +86,7 @@ For lists of any size, with any selection and any locks:
 - The selected items keep their order, and so do the others. In a swap, each side keeps its own order. Within a list, "the others" leaves out the locked items, since items flow past those.
 - Within a list, a locked item keeps its index. Between lists, the selected items change lists, and no other item does.
 - The new selection is just the items that were selected.
-- A nudge, a move to an end, a gather, a drop and a transfer put the selection where this page says. So does a swap within a list, and a swap between lists whose sides are the same size.
+- A nudge, a move to an end, a gather, a drop, a transfer and both swaps put the selection where this page says, even if a swap's sides differ in size.
 - `:moved` means that some item has a new position. Any other outcome means that its reason holds. A move that would leave every item where it is gives `:locks_in_the_way` if something would move with no item locked, and `:already_there` if not.
 - If several reasons hold, the one that's given is the first of: no such gap, a locked selected item, overlapping selections, and then the rest.
 - Every call returns, and doesn't panic unless your tests do or memory runs out.
@@ -95,6 +95,6 @@ The claims are in reorder.stet, and rules.stet defines their terms. They're chec
 
 ## What's only tested
 
-Where the items of an uneven swap between lists land. The tests compare all four functions with a plain model, on every short list and on longer random ones.
+The tests compare all four functions with a plain model, on every short list and on longer random ones.
 
 A call takes time in proportion to the lists' size, plus the cost of your tests, which are asked about each item at most once. On a million Ints the slowest took about 60 ms. The new lists hold copies of the items, so wrap large ones in `Frozen`.

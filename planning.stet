@@ -47,6 +47,7 @@ fn traded_between(before: [Role], old_split: Int, selected: Int, partners: Int) 
   proved require selected == before.count_of(:selected) and selected > 0
   proved require partners == before.count_of(:partner) and partners > 0
   claim crosses(before, old_split, result, old_split - selected + partners)
+  claim layout.is_traded(before, selected, partners, result)
   claim if selected == partners { layout.is_flipped(before, result) }
 
   (ours, theirs) = (before[..old_split], before[old_split..])
@@ -65,5 +66,6 @@ fn traded_between(before: [Role], old_split: Int, selected: Int, partners: Int) 
   prove every role in new_theirs { role is :other | :selected }
   prove if selected == partners { layout.is_flipped(ours, new_ours) }
   prove if selected == partners { layout.is_flipped(theirs, new_theirs) }
+  proof trades_join(ours, theirs, selected, partners, new_ours, new_theirs)
   new_ours + new_theirs
 }

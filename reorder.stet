@@ -232,6 +232,7 @@ pub fn swap_between<T: Copy>(
       and was.has(:selected)
       and was.has(:partner)
       and is_fair_exchange(source, target, was, moved)
+      and does_swap(was, joined_mapping(moved))
       and (was.count_of(:selected) != was.count_of(:partner)
         or trades_places(was, joined_mapping(moved)))
     :blocked(:selected_item_is_locked) => bad_selection
@@ -253,6 +254,7 @@ pub fn swap_between<T: Copy>(
 
   after = traded_between(before, source.size, selected, partners)
   moved = exchange(source, target, before, after, source.size - selected + partners)
+  proof trading_lists_does_swap(before, after, joined_mapping(moved))
   proof if selected == partners { flipping_trades_places(before, after, joined_mapping(moved)) }
   :moved(moved)
 }
