@@ -63,3 +63,104 @@ pub fn swap_between(
     (place, _) => locked.has(place),
   )
 }
+
+// No test is asked about an item twice. Each function below watches one position, which may be any,
+// and returns the most times that one test was asked about it. The invariants hold because a test
+// is asked in ascending order, so the watched position can only have come up once it's been passed.
+//
+// swap_between isn't here, since a closure's invariant can't name a parameter that's a Place.
+// tests/asking.tests covers all four functions.
+
+pub fn times_asked_by_move(
+  items: [Int],
+  selected: [Bool],
+  locked: [Bool],
+  wanted: Move,
+  watched: Int,
+) -> Int {
+  claim result <= 1
+
+  var asked_selected = 0, asked_locked = 0
+  _ = reorder.move(
+    items,
+    (at, _) => {
+      invariant asked_selected <= Int(watched < at)
+
+      asked_selected += Int(at == watched)
+      says(selected, at)
+    },
+    (at, _) => {
+      invariant asked_locked <= Int(watched < at)
+
+      asked_locked += Int(at == watched)
+      says(locked, at)
+    },
+    wanted,
+  )
+  max(asked_selected, asked_locked)
+}
+
+pub fn times_asked_by_swap_within(
+  items: [Int],
+  selected: [Bool],
+  partners: [Bool],
+  locked: [Bool],
+  watched: Int,
+) -> Int {
+  claim result <= 1
+
+  var asked_selected = 0, asked_partners = 0, asked_locked = 0
+  _ = reorder.swap_within(
+    items,
+    (at, _) => {
+      invariant asked_selected <= Int(watched < at)
+
+      asked_selected += Int(at == watched)
+      says(selected, at)
+    },
+    (at, _) => {
+      invariant asked_partners <= Int(watched < at)
+
+      asked_partners += Int(at == watched)
+      says(partners, at)
+    },
+    (at, _) => {
+      invariant asked_locked <= Int(watched < at)
+
+      asked_locked += Int(at == watched)
+      says(locked, at)
+    },
+  )
+  max(asked_selected, max(asked_partners, asked_locked))
+}
+
+pub fn times_asked_by_transfer(
+  source: [Int],
+  selected: [Bool],
+  locked: [Bool],
+  target: [Int],
+  gap: Int,
+  watched: Int,
+) -> Int {
+  claim result <= 1
+
+  var asked_selected = 0, asked_locked = 0
+  _ = reorder.transfer(
+    source,
+    (at, _) => {
+      invariant asked_selected <= Int(watched < at)
+
+      asked_selected += Int(at == watched)
+      says(selected, at)
+    },
+    (at, _) => {
+      invariant asked_locked <= Int(watched < at)
+
+      asked_locked += Int(at == watched)
+      says(locked, at)
+    },
+    target,
+    gap,
+  )
+  max(asked_selected, asked_locked)
+}
