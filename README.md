@@ -90,6 +90,7 @@ For lists of any size, with any selection and any locks:
 - `:moved` means that some item has a new position. Any other outcome means that its reason holds. A move that would leave every item where it is gives `:locks_in_the_way` if something would move with no item locked, and `:already_there` if not.
 - If several reasons hold, the one that's given is the first of: no such gap, a locked selected item, overlapping selections, and then the rest.
 - `move`, `swap_within` and `transfer` ask each of your tests about an item at most once.
+- A call's work is at most in proportion to the lists' size, plus the cost of your tests. The bound is 100 of Stet's steps for each item, and 100 more, where a step is about one pass of a loop.
 - Every call returns, and doesn't panic unless your tests do or memory runs out.
 
 The claims are in reorder.stet, and rules.stet defines their terms. They're checked for lists of Int, and for tests that have no side effects. The code is the same for any type, and only passes items to your tests and copies them.
@@ -100,4 +101,4 @@ The tests compare all four functions with a plain model, on every short list and
 
 That `swap_between` also asks about an item at most once is only tested.
 
-A call takes time in proportion to the lists' size, plus the cost of your tests. On a million Ints the slowest took about 60 ms. The new lists hold copies of the items, so wrap large ones in `Frozen`.
+Time and memory aren't proved. On a million Ints the slowest call took about 60 ms. The new lists hold copies of the items, so wrap large ones in `Frozen`.

@@ -4,6 +4,8 @@
 // layout says, items with the same role can't overtake each other.
 part proofs/matchings
 
+import cost
+
 // In a swap, the partners are the items that the selected ones trade places with.
 pub type Role = selected | partner | other | locked
 
@@ -14,6 +16,7 @@ pub fn match_up(from: [Role], to: [Role]) -> List<Int> {
   claim is_matching(from, to, result)
   claim never panics
   claim terminates
+  claim cost.steps() <= 6 * from.size + 8
 
   var matches = List<Int>(), search_from = List.filled(Role.all.size, 0)
   matches.reserve(from.size)
@@ -27,10 +30,14 @@ pub fn match_up(from: [Role], to: [Role]) -> List<Int> {
         and to[..search_from[Int(each)]].count_of(each) == from[..at].count_of(each)
     }
 
+    // No search goes back, so each role passes over `to` at most once in all.
+    invariant cost.steps() <= 2 * at + searched(search_from) + 8
+
     proof counts_grow(from, role, at, from.size)
     var found = search_from[Int(role)]
     while to[found] != role {
       invariant 0 <= found < to.size and to[..found].count_of(role) == from[..at].count_of(role)
+      invariant cost.steps() <= 2 * at + searched(search_from) + found - search_from[Int(role)] + 9
       decreases to.size - found
 
       found += 1
