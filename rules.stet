@@ -129,10 +129,17 @@ spec fn takes_place_of(was: [Role], i: Int, j: Int) -> Bool {
   }
 }
 
+// Without this, a slip in `takes_place_of` could let some items land anywhere.
+spec fn has_places_for_all(was: [Role]) -> Bool {
+  every i in 0..was.size {
+    was[i] == :locked or any j in 0..was.size { takes_place_of(was, i, j) }
+  }
+}
+
 // What a swap means for sides of any size: the items end up in the order of the places that they
 // take. Those that share a place keep their order, so this leaves only one possible result.
 spec fn does_swap(was: [Role], new_index: [Int]) -> Bool {
-  new_index.size == was.size and every i in 0..was.size {
+  new_index.size == was.size and has_places_for_all(was) and every i in 0..was.size {
     every j in 0..was.size {
       every later in 0..was.size {
         every earlier in 0..later {

@@ -59,6 +59,32 @@ proof fn rank_tells_side(was: [Role], at: Int, cut: Int) {
   claim (at < cut) == (was[..at].count_of(was[at]) < was[..cut].count_of(was[at]))
 }
 
+// The index of the item that has this role, and has `rank` more of that role before it.
+spec fn nth_with_role(was: [Role], role: Role, rank: Int) -> Int {
+  require 0 <= rank < was.count_of(role)
+  claim 0 <= result < was.size and was[result] == role and was[..result].count_of(role) == rank
+
+  earlier = was[..was.size - 1]
+  if rank < earlier.count_of(role) { nth_with_role(earlier, role, rank) } else { earlier.size }
+}
+
+proof fn every_item_has_a_place(was: [Role]) {
+  require was.count_of(:selected) > 0, was.count_of(:partner) > 0
+  claim has_places_for_all(was)
+
+  prove every i in 0..was.size {
+    was[i] == :locked or any j in 0..was.size { takes_place_of(was, i, j) }
+  } by {
+    if was[i] is :selected | :partner {
+      opposite = layout.flipped(was[i])
+      rank = min(was[..i].count_of(was[i]), was.count_of(opposite) - 1)
+      prove takes_place_of(was, i, nth_with_role(was, opposite, rank))
+    } else {
+      prove was[i] == :locked or takes_place_of(was, i, i)
+    }
+  }
+}
+
 proof fn trading_does_swap(before: [Role], free: [Role], after: [Role], new_index: [Int]) {
   require is_swap_layout(before, free), roles.is_matching(before, after, new_index)
   require roles.same_locks(before, after)
@@ -69,6 +95,7 @@ proof fn trading_does_swap(before: [Role], free: [Role], after: [Role], new_inde
   require every at in 0..=before.size { layout.has_free_counts(before, at, free, after) }
   claim does_swap(before, new_index)
 
+  every_item_has_a_place(before)
   prove every i in 0..before.size {
     every j in 0..before.size {
       every later in 0..before.size {
