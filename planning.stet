@@ -36,9 +36,7 @@ fn transferred(before: [Role], old_split: Int, leaving: Int, gap: Int) -> List<R
   prove before.count_of(:partner) == 0 and before.count_of(:locked) == 0
   proof roles.counts_add_up(before)
   prove depth_at(before, old_split) == old_split - leaving
-  after = layout.block(old_split - leaving + gap, leaving, before.size - old_split - gap)
-  prove depth_at(after, old_split - leaving) == old_split - leaving
-  after
+  layout.block(old_split - leaving + gap, leaving, before.size - old_split - gap)
 }
 
 // Trades each list's part of the layout by itself, so that no unselected item changes lists.

@@ -21,8 +21,6 @@ pub fn match_up(from: [Role], to: [Role]) -> List<Int> {
   var matches = List<Int>(), search_from = List.filled(Role.all.size, 0)
   matches.reserve(from.size)
   for at, role in from {
-    invariant matches.size == at and search_from.size == Role.all.size
-
     // Every position so far has its match, and each role's search resumes just after its last one.
     invariant every i in 0..at { is_match(from, i, to, matches[i]) }
     invariant every each: Role {
@@ -37,7 +35,6 @@ pub fn match_up(from: [Role], to: [Role]) -> List<Int> {
     var found = search_from[Int(role)]
     while to[found] != role {
       invariant 0 <= found < to.size and to[..found].count_of(role) == from[..at].count_of(role)
-      invariant cost.steps() <= 2 * at + searched(search_from) + found - search_from[Int(role)] + 9
       decreases to.size - found
 
       found += 1

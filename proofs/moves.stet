@@ -54,7 +54,6 @@ proof fn depth_tells_order(was: [Role], wanted: Move, other: Int, selected: Int)
 
   depth_tells_side(was, other, was.size)
   depth_tells_between(was, min(other, selected) + 1, max(other, selected))
-  if wanted is :drop(gap) { depth_tells_side(was, other, gap) }
 }
 
 proof fn new_depths_do_move(before: [Role], wanted: Move, after: [Role], new_index: [Int]) {
@@ -78,16 +77,6 @@ proof fn ascending_stays_put(new_index: [Int]) {
   require every to in new_index { 0 <= to < new_index.size }
   require every at in 1..new_index.size { new_index[at - 1] < new_index[at] }
   claim every at in 0..new_index.size { new_index[at] == at }
-
-  prove every at in 0..new_index.size { new_index[at] >= at }
-  prove every back in 0..new_index.size {
-    new_index[new_index.size - 1 - back] <= new_index.size - 1 - back
-  }
-
-  prove every at in 0..new_index.size { new_index[at] <= at } by {
-    back = new_index.size - 1 - at
-    prove new_index[new_index.size - 1 - back] <= new_index.size - 1 - back
-  }
 }
 
 // In a list with no locks, comparing the layouts tells whether a move changes anything.
@@ -102,15 +91,9 @@ proof fn same_layout_changes_nothing(
   require roles.is_matching(before, after, new_index)
   claim (after == before) == changes_nothing(before, wanted)
 
-  if after == before {
-    new_depths_do_move(before, wanted, after, range_list(0, before.size))
-  }
-
   if changes_nothing(before, wanted) {
     new_depths_do_move(before, wanted, after, new_index)
     roles.matching_keeps_order(before, after, new_index)
-    prove every at in 1..before.size { new_index[at - 1] < new_index[at] }
     ascending_stays_put(new_index)
-    prove every at in 0..before.size { after[at] == before[at] }
   }
 }

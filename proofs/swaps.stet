@@ -42,16 +42,9 @@ proof fn lands_beside_cut(before: [Role], free: [Role], item: Int, to: Int, plac
   claim (to < place_start(before, cut)) == (place < cut)
 
   (role, start) = (before[item], place_start(before, cut))
-  prove layout.starts_with_trade(
-    before[..cut],
-    before.count_of(:selected),
-    before.count_of(:partner),
-    free,
-  )
   rank_tells_side(before, item, before.size)
   rank_tells_side(before, place, cut)
   rank_tells_side(free, to, start)
-  roles.counts_grow(before, before[place], cut, before.size)
 }
 
 proof fn rank_tells_side(was: [Role], at: Int, cut: Int) {
@@ -79,8 +72,6 @@ proof fn every_item_has_a_place(was: [Role]) {
       opposite = layout.flipped(was[i])
       rank = min(was[..i].count_of(was[i]), was.count_of(opposite) - 1)
       prove takes_place_of(was, i, nth_with_role(was, opposite, rank))
-    } else {
-      prove was[i] == :locked or takes_place_of(was, i, i)
     }
   }
 }
@@ -107,6 +98,7 @@ proof fn trading_does_swap(before: [Role], free: [Role], after: [Role], new_inde
       }
     }
   } by {
+    // Leave out the locks, and cut at the later place. One item lands on each side of the cut.
     prove layout.has_free_counts(before, new_index[i], free, after)
     prove layout.has_free_counts(before, new_index[j], free, after)
     lands_beside_cut(before, free, i, layout.free_index(before, new_index[i]), earlier, later)
@@ -150,7 +142,6 @@ proof fn trades_join(
       prove layout.starts_with_trade(rest, selected, partners, new_theirs)
       prove rest.count_of(:selected) == 0
       end = layout.traded_size(rest, selected, partners)
-      prove layout.traded_size(ours + rest, selected, partners) == new_ours.size + end
       prove (new_ours + new_theirs)[..new_ours.size + end] == new_ours + new_theirs[..end]
     }
   }
@@ -161,8 +152,6 @@ proof fn trading_lists_does_swap(before: [Role], after: [Role], new_index: [Int]
   require is_swap_layout(before, after), roles.is_matching(before, after, new_index)
   require before.size == after.size, not before.has(:locked), not after.has(:locked)
   claim does_swap(before, new_index)
-
-  prove every at in 0..=before.size { layout.free_index(before, at) == at }
 
   trading_does_swap(before, after, after, new_index)
 }
