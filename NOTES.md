@@ -13,10 +13,11 @@
 4. The mapping says where each item really went, and the same items are selected afterward.
 5. The selection goes where I asked.
 6. A move that is blocked or changes nothing says so, and a move that can be made is made.
+7. Each of my tests is asked about each item at most once.
+8. A call's work grows no faster than the lists do.
 
 ## Other rules
 - If only part of a selection can be nudged, that part moves, and the outcome is `:moved`.
 - A drop puts the selection between the unlocked items on each side of the gap. Next to a lock, that can be on the lock's far side: dropping `A` after the `1` of `Ab1c` gives `bA1c`.
 - A move counts as a change when an item's position changes, even if it trades places with an equal item.
-- If several reasons hold, the first of these is given: no such gap, a locked selected item, overlapping selections, nothing selected.
 - After `swap_within`, the selection is the selected items and not their partners, which `new_index` finds.

@@ -78,6 +78,8 @@ Locked items never leave their list, but their indexes shift as it closes up or 
 | `:blocked(:nothing_to_swap_with)` | Only one side of a swap has any items |
 | `:blocked(:selections_overlap)` | An item is both selected and a partner |
 
+If several reasons hold, `:no_such_gap` comes first, then `:selected_item_is_locked`, and then the one that's left.
+
 ## What's proved
 
 For lists of any size, with any selection and any locks:
@@ -88,17 +90,24 @@ For lists of any size, with any selection and any locks:
 - The new selection is just the items that were selected.
 - A nudge, a move to an end, a gather, a drop, a transfer and both swaps put the selection where this page says, even if a swap's sides differ in size.
 - `:moved` means that some item has a new position. Any other outcome means that its reason holds. A move that would leave every item where it is gives `:locks_in_the_way` if something would move with no item locked, and `:already_there` if not.
-- If several reasons hold, the one that's given is the first of: no such gap, a locked selected item, overlapping selections, and then the rest.
+- If several reasons hold, the one that's given is the one that this page says.
 - `move`, `swap_within` and `transfer` ask each of your tests about an item at most once.
 - A call's work is at most in proportion to the lists' size, plus the cost of your tests. The bound is 100 of Stet's steps for each item, and 100 more, where a step is about one pass of a loop.
 - Every call returns, and doesn't panic unless your tests do or memory runs out.
 
-The claims are in reorder.stet, and rules.stet defines their terms. They're checked for lists of Int, and for tests that have no side effects. The code is the same for any type, and only passes items to your tests and copies them.
+The claims are in reorder.stet, and rules.stet defines their terms. Those about panics, work and how often a test is asked are in proved.stet.
+
+The proofs stop here:
+
+- They're checked for lists of Int. The code is the same for any type, and only passes items to your tests and copies them.
+- The claims about results are for tests that have no side effects.
+- The bound on work relies on Stet's model of a step, and says nothing of seconds or memory.
+- Nothing checks that the two lists of a transfer or a swap are different lists in your program.
+
+No rule is left to a check at run time.
 
 ## What's only tested
 
-The tests compare all four functions with a plain model, on every short list and on longer random ones.
+That `swap_between` asks about an item at most once. The tests check this for all four functions, on every short list and on longer random ones. They also compare all four with a plain model in the same way, using records as items.
 
-That `swap_between` also asks about an item at most once is only tested.
-
-Time and memory aren't proved. On a million Ints the slowest call took about 60 ms. The new lists hold copies of the items, so wrap large ones in `Frozen`.
+test/large.stet runs every kind of move on a million Ints, where the slowest took about 60 ms. The new lists hold copies of the items, so wrap large ones in `Frozen`.
