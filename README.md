@@ -92,16 +92,14 @@ For lists of any size, with any selection and any locks:
 - `:moved` means that some item has a new position. Any other outcome means that its reason holds. A move that would leave every item where it is gives `:locks_in_the_way` if something would move with no item locked, and `:already_there` if not.
 - If several reasons hold, the one that's given is the one that this page says.
 - `move`, `swap_within` and `transfer` ask each of your tests about an item at most once.
-- A call's work is at most in proportion to the lists' size, plus the cost of your tests. The bound is 100 of Stet's steps for each item, and 100 more, where a step is about one pass of a loop.
 - Every call returns, and doesn't panic unless your tests do or memory runs out.
 
-The claims are in reorder.stet, and rules.stet defines their terms. Those about panics, work and how often a test is asked are in proved.stet.
+The claims are in reorder.stet, and rules.stet defines their terms. Those about panics and how often a test is asked are in proved.stet.
 
 The proofs stop here:
 
 - They're checked for lists of Int. The code is the same for any type, and only passes items to your tests and copies them.
 - The claims about results are for tests that have no side effects.
-- The bound on work relies on Stet's model of a step, and says nothing of seconds or memory.
 - Nothing checks that the two lists of a transfer or a swap are different lists in your program.
 
 No rule is left to a check at run time.
@@ -110,4 +108,4 @@ No rule is left to a check at run time.
 
 That `swap_between` asks about an item at most once. The tests check this for all four functions, on every short list and on longer random ones. They also compare all four with a plain model in the same way, using records as items.
 
-test/large.stet runs every kind of move on a million Ints, where the slowest took about 60 ms. The new lists hold copies of the items, so wrap large ones in `Frozen`.
+That a call takes time in proportion to the lists' size, plus the cost of your tests. test/large.stet runs every kind of move on a million Ints, where the slowest took about 60 ms. The new lists hold copies of the items, so wrap large ones in `Frozen`.

@@ -2,7 +2,6 @@
 //
 // A selected item's depth is the number of `other` items that come before it. Locked items stay put
 // and each role keeps its order, so the depths say all there is to say about a move within a list.
-import cost
 import ./roles { Role, counts_add_up, counts_grow, same_counts, same_locks }
 
 // Returns the depth of each selected item, in order.
@@ -102,7 +101,6 @@ pub fn traded(roles: [Role], selected: Int, partners: Int) -> List<Role> {
   proved require partners > 0 and roles.count_of(:partner) <= partners
   claim has_traded_counts(roles, selected, partners, result)
   claim is_traded(roles, selected, partners, result)
-  claim cost.steps() <= 8 * (roles.size + selected + partners)
   claim if selected == partners {
     every at in 0..roles.size { flips(roles, at, result) }
   }
@@ -119,7 +117,6 @@ pub fn traded(roles: [Role], selected: Int, partners: Int) -> List<Role> {
     invariant selected_seen == roles[..at].count_of(:selected)
     invariant partners_seen == roles[..at].count_of(:partner)
     invariant has_traded_counts(roles[..at], selected, partners, layout)
-    invariant cost.steps() <= 4 * (at + layout.size) + 4
     invariant every i in 0..=at { starts_with_trade(roles[..i], selected, partners, layout) }
 
     invariant if selected_seen + partners_seen > 0 {

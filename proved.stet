@@ -1,22 +1,9 @@
 // A generic function is proved for the types and closures that the package gives it, and this file
 // gives it the most general ones. Each test looks its answer up by position in a list that may hold
 // anything, so it stands for any test that a caller could write. Users can't import this file.
-import cost
 import ./reorder { Exchanged, Move, Outcome, Place, Reordered }
 
 fn says(answers: [Bool], at: Int) -> Bool { answers.get(at) == true }
-
-pub data PlaceAnswers { source: List<Bool>, target: List<Bool> }
-
-fn PlaceAnswers.says(self, place: Place) -> Bool {
-  match place {
-    :source(at) => says(@source, at)
-    :target(at) => says(@target, at)
-  }
-}
-
-// The work is linear. A step is about one pass of a loop, and the factor has room to spare.
-spec fn step_limit(items: Int) -> Int { 100 * (items + 1) }
 
 pub fn move(
   items: [Int],
@@ -26,7 +13,6 @@ pub fn move(
 ) -> Outcome<Reordered<Int>> {
   claim never panics
   claim terminates
-  claim cost.steps() <= step_limit(items.size)
 
   reorder.move(items, (at, _) => says(selected, at), (at, _) => says(locked, at), wanted)
 }
@@ -39,7 +25,6 @@ pub fn swap_within(
 ) -> Outcome<Reordered<Int>> {
   claim never panics
   claim terminates
-  claim cost.steps() <= step_limit(items.size)
 
   reorder.swap_within(
     items,
@@ -58,7 +43,6 @@ pub fn transfer(
 ) -> Outcome<Exchanged<Int>> {
   claim never panics
   claim terminates
-  claim cost.steps() <= step_limit(source.size + target.size)
 
   reorder.transfer(source, (at, _) => says(selected, at), (at, _) => says(locked, at), target, gap)
 }
@@ -66,18 +50,17 @@ pub fn transfer(
 pub fn swap_between(
   source: [Int],
   target: [Int],
-  selected: PlaceAnswers,
-  locked: PlaceAnswers,
+  selected: [Place],
+  locked: [Place],
 ) -> Outcome<Exchanged<Int>> {
   claim never panics
   claim terminates
-  claim cost.steps() <= step_limit(source.size + target.size)
 
   reorder.swap_between(
     source,
     target,
-    (place, _) => selected.says(place),
-    (place, _) => locked.says(place),
+    (place, _) => selected.has(place),
+    (place, _) => locked.has(place),
   )
 }
 

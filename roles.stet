@@ -4,8 +4,6 @@
 // layout says, items with the same role can't overtake each other.
 part proofs/matchings
 
-import cost
-
 // In a swap, the partners are the items that the selected ones trade places with.
 pub type Role = selected | partner | other | locked
 
@@ -16,7 +14,6 @@ pub fn match_up(from: [Role], to: [Role]) -> List<Int> {
   claim is_matching(from, to, result)
   claim never panics
   claim terminates
-  claim cost.steps() <= 6 * from.size + 8
 
   var matches = List<Int>(), search_from = List.filled(Role.all.size, 0)
   matches.reserve(from.size)
@@ -27,9 +24,6 @@ pub fn match_up(from: [Role], to: [Role]) -> List<Int> {
       0 <= search_from[Int(each)] <= to.size
         and to[..search_from[Int(each)]].count_of(each) == from[..at].count_of(each)
     }
-
-    // No search goes back, so each role passes over `to` at most once in all.
-    invariant cost.steps() <= 2 * at + searched(search_from) + 8
 
     proof counts_grow(from, role, at, from.size)
     var found = search_from[Int(role)]

@@ -57,10 +57,3 @@ pub proof fn matching_keeps_locks(from: [Role], to: [Role], matches: [Int]) {
 
   prove every i in 0..=from.size { from[..i].count_of(:locked) == to[..i].count_of(:locked) }
 }
-
-// How many positions the searches for the four roles have passed between them.
-spec fn searched(search_from: [Int]) -> Int {
-  require search_from.size == 4
-
-  search_from[0] + search_from[1] + search_from[2] + search_from[3]
-}
