@@ -108,4 +108,4 @@ No rule is left to a check at run time.
 
 That `swap_between` asks about an item at most once. The tests check this for all four functions, on every short list and on longer random ones. They also compare all four with a plain model in the same way, using records as items.
 
-That a call takes time in proportion to the lists' size, plus the cost of your tests. test/large.stet runs every kind of move on a million Ints, where the slowest took about 60 ms. The new lists hold copies of the items, so wrap large ones in `Frozen`.
+That a call takes time in proportion to the lists' size, plus the cost of your tests. test/large.stet runs every kind of move on a million Ints, and fails if one takes over 4 s. The slowest took under 100 ms. The new lists hold copies of the items, so wrap large ones in `Frozen`.

@@ -1,8 +1,11 @@
 // Runs every kind of move on a million items, and prints how long each took. Work that grew with
-// the square of a list's size would never finish.
+// the square of a list's size would go far over the time limit.
 import reorder { Exchanged, Move, Outcome, Reordered }
 
 const size = 1_000_000
+
+// This is about fifty times what a call takes, so that a slow or busy machine still passes.
+const time_limit = 4s
 
 // A hash scatters the roles, so that a processor can't predict them.
 fn kind(item: Int) -> u64 {
@@ -16,10 +19,17 @@ fn is_partner(item: Int) -> Bool { kind(item) == 3 }
 
 fn is_locked(item: Int) -> Bool { kind(item) == 4 }
 
-fn timed<R>(name: Str, work: fn() -> Outcome<R>) -> R {
+fn timed_outcome<R>(name: Str, work: fn() -> Outcome<R>) -> Outcome<R> {
   start = Clock.monotonic()
-  :moved(lists) = work() else panic("{name} moved nothing")
-  Console.print("{name}: {(Clock.monotonic() - start).ms()} ms")
+  outcome = work()
+  taken = Clock.monotonic() - start
+  Console.print("{name}: {taken.ms()} ms")
+  if taken > time_limit { panic("{name} took {taken}") }
+  outcome
+}
+
+fn timed<R>(name: Str, work: fn() -> Outcome<R>) -> R {
+  :moved(lists) = timed_outcome(name, work) else panic("{name} moved nothing")
   lists
 }
 
@@ -41,6 +51,42 @@ fn check_between(items: [Int], moved: Exchanged<Int>) {
 
     if found != items[at] { panic("item {items[at]} was lost") }
   }
+}
+
+// A move that changes nothing is planned a second time, to see whether the locks are to blame.
+fn run_idle_moves(items: [Int]) {
+  settled = timed_outcome(
+    "already there",
+    () => reorder.move(items, (at, _) => at < size / 2, (_, _) => false, :to_start),
+  )
+  if settled is not :unchanged(:already_there) { panic("the selection wasn't already there") }
+
+  hemmed_in = timed_outcome(
+    "locks in the way",
+    () => reorder.move(items, (at, _) => at % 2 == 1, (at, _) => at % 2 == 0, :gather),
+  )
+  if hemmed_in is not :blocked(:locks_in_the_way) { panic("the locks weren't in the way") }
+}
+
+// One item trades places with very many, which all go to its one place.
+fn run_lopsided_swaps(items: [Int]) {
+  partner = items.find_last_where(n => is_partner(n)) else panic("there's no partner")
+  swapped = timed(
+    "lopsided swap_within",
+    () => reorder.swap_within(
+      items,
+      (_, n) => is_selected(n),
+      (at, _) => at == partner,
+      (_, n) => is_locked(n),
+    ),
+  )
+  check_within(items, swapped)
+
+  traded = timed(
+    "lopsided swap_between",
+    () => reorder.swap_between(items[..1], items[1..], (_, _) => true, (_, _) => false),
+  )
+  check_between(items, traded)
 }
 
 fn main() {
@@ -83,4 +129,7 @@ fn main() {
     () => reorder.swap_between(source, target, (_, n) => is_selected(n), (_, n) => is_locked(n)),
   )
   check_between(items, traded)
+
+  run_idle_moves(items)
+  run_lopsided_swaps(items)
 }
