@@ -3,6 +3,10 @@
 // anything, so it stands for any test that a caller could write. Users can't import this file.
 import ./reorder { Exchanged, Move, Outcome, Place, Reordered }
 
+// This holds the whole package to what a caller with the same line needs. It isn't in reorder.stet,
+// because `stet add` would then refuse the guards in generic code that only claims rule out.
+must not panic
+
 fn says(answers: [Bool], at: Int) -> Bool { answers.get(at) == true }
 
 pub fn move(
