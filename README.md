@@ -92,13 +92,13 @@ For lists of any size, with any selection and any locks:
 - `:moved` means that some item has a new position. Any other outcome means that its reason holds. A move that would leave every item where it is gives `:locks_in_the_way` if something would move with no item locked, and `:already_there` if not.
 - If several reasons hold, the one that's given is the one that this page says.
 - `move`, `swap_within` and `transfer` ask each of your tests about an item at most once.
-- Every call returns, and doesn't panic unless your tests do or memory runs out.
+- Every call returns if your tests do, and doesn't panic unless they do or memory runs out. Code that says `must not panic` can call all four functions.
 
 The claims are in reorder.stet, and rules.stet defines their terms. Those about panics and how often a test is asked are in proved.stet.
 
 The proofs stop here:
 
-- They're checked for lists of Int. The code is the same for any type, and only passes items to your tests and copies them.
+- They're checked for lists of Int, and for the records in test/strict_caller.stet. The code is the same for any type, and only passes items to your tests and copies them.
 - The claims about results are for tests that have no side effects.
 - Nothing checks that the two lists of a transfer or a swap are different lists in your program.
 

@@ -145,6 +145,8 @@ pub fn traded(roles: [Role], selected: Int, partners: Int) -> List<Role> {
 // How many of the arriving items go to the vacated place with this number, counting from 0. Each
 // place gets one while they last, and the last place gets all that remain.
 fn share(place: Int, places: Int, arriving: Int) -> Int {
+  require 0 <= place < places
+
   if place >= arriving { 0 } else if place == places - 1 { arriving - place } else { 1 }
 }
 

@@ -22,6 +22,7 @@ fn joined_answers<T>(source: [T], target: [T], test: fn(Place, T) -> Bool) -> Li
 fn read_roles(selected: [Bool], locked: [Bool]) -> List<Role>? {
   require selected.size == locked.size
   claim (result is none) == overlap(selected, locked)
+  claim if result is some(found) { found.size == selected.size }
   claim if result is some(found) { found == roles_by(selected, locked) }
 
   var found = List<Role>()

@@ -152,6 +152,7 @@ pub fn swap_within<T: Copy>(
   theirs =
     read_roles(answers(items, is_partner), locked) else return :blocked(:selected_item_is_locked)
   before = layout.paired(ours, theirs) else return :blocked(:selections_overlap)
+  prove not overlap(own, others)
   prove before == was
   selected = count(before, :selected)
   partners = count(before, :partner)

@@ -61,9 +61,11 @@ fn exchange<T: Copy>(
 }
 
 fn item_at<T: Copy>(source: [T], target: [T], joined_index: Int) -> T {
+  require 0 <= joined_index < source.size + target.size
+
   if joined_index < source.size { source[joined_index] } else { target[joined_index - source.size] }
 }
 
-fn place_of(joined_index: Int, split: Int) -> Place {
+fn place_of(joined_index: Int, split: Size) -> Place {
   if joined_index < split { :source(joined_index) } else { :target(joined_index - split) }
 }

@@ -41,7 +41,7 @@ pub fn match_up(from: [Role], to: [Role]) -> List<Int> {
   matches
 }
 
-pub fn count(roles: [Role], wanted: Role) -> Int {
+pub fn count(roles: [Role], wanted: Role) -> Size {
   claim result == roles.count_of(wanted)
 
   roles.count(role => role == wanted)
