@@ -91,7 +91,7 @@ For lists of any size, with any selection and any locks:
 - A nudge, a move to an end, a gather, a drop, a transfer and both swaps put the selection where this page says, even if a swap's sides differ in size.
 - `:moved` means that some item has a new position. Any other outcome means that its reason holds. A move that would leave every item where it is gives `:locks_in_the_way` if something would move with no item locked, and `:already_there` if not.
 - If several reasons hold, the one that's given is the one that this page says.
-- `move`, `swap_within` and `transfer` ask each of your tests about an item at most once.
+- Each of your tests is asked about an item at most once.
 - Every call returns if your tests do, and doesn't panic unless they do or memory runs out. Code that says `must not panic` can call all four functions.
 
 The claims are in reorder.stet, and rules.stet defines their terms. Those about panics and how often a test is asked are in proved.stet.
@@ -106,6 +106,6 @@ No rule is left to a check at run time.
 
 ## What's only tested
 
-That `swap_between` asks about an item at most once. The tests check this for all four functions, on every short list and on longer random ones. They also compare all four with a plain model in the same way, using records as items.
+That all four functions agree with a plain model. The tests try every short list and longer random ones, using records as items.
 
 That a call takes time in proportion to the lists' size, plus the cost of your tests. test/large.stet runs every kind of move on a million Ints, and fails if one takes over 4 s. The slowest took under 100 ms. The new lists hold copies of the items, so wrap large ones in `Frozen`.

@@ -71,9 +71,6 @@ pub fn swap_between(
 // No test is asked about an item twice. Each function below watches one position, which may be any,
 // and returns the most times that one test was asked about it. The invariants hold because a test
 // is asked in ascending order, so the watched position can only have come up once it's been passed.
-//
-// swap_between isn't here, since a closure's invariant can't name a parameter that's a Place.
-// tests/asking.tests covers all four functions.
 
 pub fn times_asked_by_move(
   items: [Int],
@@ -165,6 +162,44 @@ pub fn times_asked_by_transfer(
     },
     target,
     gap,
+  )
+  max(asked_selected, asked_locked)
+}
+
+// An invariant can't name a parameter that's a Place, so these count the calls instead.
+pub fn times_asked_by_swap_between(
+  source: [Int],
+  target: [Int],
+  selected: [Place],
+  locked: [Place],
+  watched: Place,
+) -> Int {
+  claim result <= 1
+
+  spec turn = match watched {
+    :source(at) => at
+    :target(at) => source.size + at
+  }
+
+  var selected_calls = 0, locked_calls = 0
+  var asked_selected = 0, asked_locked = 0
+  _ = reorder.swap_between(
+    source,
+    target,
+    (place, _) => {
+      invariant asked_selected <= Int(turn < selected_calls)
+
+      selected_calls += 1
+      asked_selected += Int(place == watched)
+      selected.has(place)
+    },
+    (place, _) => {
+      invariant asked_locked <= Int(turn < locked_calls)
+
+      locked_calls += 1
+      asked_locked += Int(place == watched)
+      locked.has(place)
+    },
   )
   max(asked_selected, asked_locked)
 }
