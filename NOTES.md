@@ -13,7 +13,7 @@
 4. The mapping says where each item really went, and the same items are selected afterward.
 5. The selection goes where I asked.
 6. A move that is blocked or changes nothing says so, and a move that can be made is made.
-7. Each of my tests is asked about each item at most once.
+7. Each of my tests is asked about each item at most once, and with that item's own position.
 8. A call's work grows no faster than the lists do.
 
 ## Other rules

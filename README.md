@@ -91,7 +91,7 @@ For lists of any size, with any selection and any locks:
 - A nudge, a move to an end, a gather, a drop, a transfer and both swaps put the selection where this page says, even if a swap's sides differ in size.
 - `:moved` means that some item has a new position. Any other outcome means that its reason holds. A move that would leave every item where it is gives `:locks_in_the_way` if something would move with no item locked, and `:already_there` if not.
 - If several reasons hold, the one that's given is the one that this page says.
-- Each of your tests is asked about an item at most once.
+- Each of your tests is asked about an item at most once, and is only ever given an item with its own position.
 - Every call returns if your tests do, and doesn't panic unless they do or memory runs out. Code that says `must not panic` can call all four functions.
 
 The claims are in reorder.stet, and rules.stet defines their terms. Those about panics and how often a test is asked are in proved.stet.

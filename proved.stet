@@ -9,6 +9,23 @@ must not panic
 
 fn says(answers: [Bool], at: Int) -> Bool { answers.get(at) == true }
 
+// A test may count on being given an item with its own position, as `(at, _) => flags[at]` does.
+// These two panic if they aren't, so the claims that nothing panics rule that out as well.
+fn says_of_item(answers: [Bool], items: [Int], at: Int, item: Int) -> Bool {
+  require items.get(at) == item
+
+  says(answers, at)
+}
+
+fn has_item(places: [Place], source: [Int], target: [Int], place: Place, item: Int) -> Bool {
+  require match place {
+    :source(at) => source.get(at) == item
+    :target(at) => target.get(at) == item
+  }
+
+  places.has(place)
+}
+
 pub fn move(
   items: [Int],
   selected: [Bool],
@@ -18,7 +35,12 @@ pub fn move(
   claim never panics
   claim terminates
 
-  reorder.move(items, (at, _) => says(selected, at), (at, _) => says(locked, at), wanted)
+  reorder.move(
+    items,
+    (at, item) => says_of_item(selected, items, at, item),
+    (at, item) => says_of_item(locked, items, at, item),
+    wanted,
+  )
 }
 
 pub fn swap_within(
@@ -32,9 +54,9 @@ pub fn swap_within(
 
   reorder.swap_within(
     items,
-    (at, _) => says(selected, at),
-    (at, _) => says(partners, at),
-    (at, _) => says(locked, at),
+    (at, item) => says_of_item(selected, items, at, item),
+    (at, item) => says_of_item(partners, items, at, item),
+    (at, item) => says_of_item(locked, items, at, item),
   )
 }
 
@@ -48,7 +70,13 @@ pub fn transfer(
   claim never panics
   claim terminates
 
-  reorder.transfer(source, (at, _) => says(selected, at), (at, _) => says(locked, at), target, gap)
+  reorder.transfer(
+    source,
+    (at, item) => says_of_item(selected, source, at, item),
+    (at, item) => says_of_item(locked, source, at, item),
+    target,
+    gap,
+  )
 }
 
 pub fn swap_between(
@@ -63,8 +91,8 @@ pub fn swap_between(
   reorder.swap_between(
     source,
     target,
-    (place, _) => selected.has(place),
-    (place, _) => locked.has(place),
+    (place, item) => has_item(selected, source, target, place, item),
+    (place, item) => has_item(locked, source, target, place, item),
   )
 }
 
