@@ -106,6 +106,6 @@ No rule is left to a check at run time.
 
 ## What's only tested
 
-That all four functions agree with a plain model. The tests try every short list and longer random ones, using records as items.
+That tests with side effects get the same results as pure ones. This is checked for all four functions, on every short list and on longer random ones. All four are also compared with a plain model in the same way.
 
 That a call takes time in proportion to the lists' size, plus the cost of your tests. test/large.stet runs every kind of move on a million Ints, and fails if one takes over 4 s. The slowest took under 100 ms. The new lists hold copies of the items, so wrap large ones in `Frozen`.

@@ -1,5 +1,7 @@
 // A caller's test may be slow or have side effects, so it's asked about each item at most once,
 // whatever the outcome. It also has to be given each item along with that item's own position.
+// The claims about results leave out tests that have side effects, so each outcome is also compared
+// with the one for pure tests.
 import reorder { Place }
 import ./items { Item, Kind, Movable, all_moves, items_of, small_lists }
 
@@ -16,23 +18,34 @@ fn check_moves(kinds: [Kind]) {
   items = items_of(kinds)
   for wanted in all_moves(items.size) {
     var selected = Questions {}, locked = Questions {}
-    _ = reorder.move(
+    outcome = reorder.move(
       items,
       (at, item) => selected.answer(at, item, item.is_selected),
       (at, item) => locked.answer(at, item, item.is_locked),
       wanted,
     )
+    if_pure =
+      reorder.move(items, (_, item) => item.is_selected, (_, item) => item.is_locked, wanted)
+    expect outcome == if_pure
   }
 }
 
 fn check_swap_within(kinds: [Kind], partners: [Bool]) {
+  items = items_of(kinds)
   var selected = Questions {}, partner = Questions {}, locked = Questions {}
-  _ = reorder.swap_within(
-    items_of(kinds),
+  outcome = reorder.swap_within(
+    items,
     (at, item) => selected.answer(at, item, item.is_selected),
     (at, item) => partner.answer(at, item, partners[at]),
     (at, item) => locked.answer(at, item, item.is_locked),
   )
+  if_pure = reorder.swap_within(
+    items,
+    (_, item) => item.is_selected,
+    (at, _) => partners[at],
+    (_, item) => item.is_locked,
+  )
+  expect outcome == if_pure
 }
 
 fn check_transfers(source_kinds: [Kind], target_kinds: [Kind]) {
@@ -40,13 +53,21 @@ fn check_transfers(source_kinds: [Kind], target_kinds: [Kind]) {
   target = items_of(target_kinds, source.size)
   for gap in -1..=target.size + 1 {
     var selected = Questions {}, locked = Questions {}
-    _ = reorder.transfer(
+    outcome = reorder.transfer(
       source,
       (at, item) => selected.answer(at, item, item.is_selected),
       (at, item) => locked.answer(at, item, item.is_locked),
       target,
       gap,
     )
+    if_pure = reorder.transfer(
+      source,
+      (_, item) => item.is_selected,
+      (_, item) => item.is_locked,
+      target,
+      gap,
+    )
+    expect outcome == if_pure
 
     // These tests are only about the source.
     expect (selected.positions + locked.positions).all(at => at < source.size)
@@ -68,13 +89,17 @@ fn joined_index(place: Place, source_size: Int) -> Int {
 
 fn check_swap_between(source_kinds: [Kind], target_kinds: [Kind]) {
   source = items_of(source_kinds)
+  target = items_of(target_kinds, source.size)
   var selected = Questions {}, locked = Questions {}
-  _ = reorder.swap_between(
+  outcome = reorder.swap_between(
     source,
-    items_of(target_kinds, source.size),
+    target,
     (place, item) => selected.answer(joined_index(place, source.size), item, item.is_selected),
     (place, item) => locked.answer(joined_index(place, source.size), item, item.is_locked),
   )
+  if_pure =
+    reorder.swap_between(source, target, (_, item) => item.is_selected, (_, item) => item.is_locked)
+  expect outcome == if_pure
 }
 
 test "a move asks about each item at most once" {
