@@ -5,6 +5,7 @@
 - **What if an item is both selected and locked?** The whole move is blocked. Moving the rest past it would change the selection's order.
 - **What is a swap?** The spec names it but doesn't describe it. Here two selections trade places, first with first, second with second, and so on. Each of the two keeps its own order.
 - **What is gathering?** Here it closes the selection up behind its first item. A drop gathers it at any other place.
+- **What if one list is passed as both source and target?** It's treated as two lists, since a pure function can't tell it from two that are equal. Transferring the `A` of `Abc` to its own end gives `bc` and `AbcA`, so a caller who keeps either one has lost or copied `A`. README.md warns of this. To refuse it, each call would need an id for each list.
 
 ## Rules that must always hold
 1. No item is ever lost or copied.

@@ -102,7 +102,7 @@ The proofs stop here:
 - The claims about results are for tests that have no side effects.
 - Nothing checks that the two lists of a transfer or a swap are different lists in your program.
 
-No rule is left to a check at run time.
+No rule is left to a check at run time. `stet add` mentions unproved guards because it doesn't use the claims, which rule them all out.
 
 ## What's only tested
 
