@@ -1,23 +1,27 @@
 # Notes
 
 ## Open questions about the spec
-- **Can a selection pass a locked item?** The spec says that moves work around locked items, and also that "the others" keep their order. Both can't hold if locked items count among the others: moving `S` to the start of `a L S` gives `S L a`, where `a` has crossed `L`. We let selections pass. Within a list, "the others" are the items that are neither selected nor locked.
-- **What if an item is both selected and locked?** The whole move is blocked. Moving the rest past it would change the selection's order.
-- **What is a swap?** The spec names it but doesn't describe it. Here two selections trade places, first with first, second with second, and so on. Each of the two keeps its own order.
-- **What is gathering?** Here it closes the selection up behind its first item. A drop gathers it at any other place.
-- **What if one list is passed as both source and target?** It's treated as two lists, since a pure function can't tell it from two that are equal. Transferring the `A` of `Abc` to its own end gives `bc` and `AbcA`, so a caller who keeps either one has lost or copied `A`. README.md warns of this. To refuse it, each call would need an id for each list.
+None.
 
 ## Rules that must always hold
 1. No item is ever lost or copied.
-2. The selected items keep their order among themselves, and so do the others.
+2. The selected items keep their order among themselves, and so do the others. A selection may pass a locked item, so within a list "the others" leaves out the locked items. In a pinned move, it leaves out the pinned ones.
 3. A move within a list never changes a locked item's index, and no locked item leaves its list.
 4. The mapping says where each item really went, and the same items are selected afterward.
 5. The selection goes where I asked.
 6. A move that is blocked or changes nothing says so, and a move that can be made is made.
 7. Each of my tests is asked about each item at most once, and with that item's own position.
 8. A call's work grows no faster than the lists do.
+9. After a pinned move, every pinned item is in its own list, exactly as far as before from the end that it's pinned to, and the pins keep their order. A move is blocked for a pin only when that can't be done.
 
 ## Other rules
+- A selected item that's locked blocks the whole move. Every hold but `:unlocked` counts as locked.
+- In a swap, two selections trade places, first with first, second with second, and so on. Each of the two keeps its own order.
+- Gathering closes the selection up behind its first item. A drop gathers it at any other place.
+- One list that's passed as both source and target counts as two, and README.md has to warn of it. Transferring the `A` of `Abc` to its own end gives `bc` and `AbcA`.
+- In a pinned move, the unpinned items get the lists and the order that the plain move would give if the pins weren't there, and fill the indexes that the pins leave free. With nothing pinned, the answer is the plain move's.
+- A pin can't be kept if the index that it needs is outside its new list, or isn't greater than the one that the pin before it needs. The first such pin blocks the whole move, with the source's before the target's. Every other reason comes before this one.
+- The pinned moves have a type of their own for why they're blocked, so a caller's `match` on the other calls' reasons needs no arm for pins.
 - If only part of a selection can be nudged, that part moves, and the outcome is `:moved`.
 - A drop puts the selection between the unlocked items on each side of the gap. Next to a lock, that can be on the lock's far side: dropping `A` after the `1` of `Ab1c` gives `bA1c`.
 - A move counts as a change when an item's position changes, even if it trades places with an equal item.
