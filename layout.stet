@@ -153,11 +153,13 @@ fn share(place: Int, places: Int, arriving: Int) -> Int {
 // Keeps the locks where `roles` has them, and fills the remaining positions from `free`.
 pub fn around_locks(roles: [Role], free: [Role]) -> List<Role> {
   proved require free.count_of(:locked) == 0
-  proved require every role: Role {
-    role == :locked or free.count_of(role) == roles.count_of(role)
+  proved require free.size == roles.size - roles.count_of(:locked)
+  claim same_locks(roles, result)
+  claim every role: Role {
+    result.count_of(role)
+      == if role == :locked { roles.count_of(role) } else { free.count_of(role) }
   }
 
-  claim same_counts(roles, result) and same_locks(roles, result)
   claim every at in 0..roles.size {
     roles[at] == :locked or free.get(free_index(roles, at)) == result[at]
   }

@@ -67,3 +67,10 @@ fn traded_between(before: [Role], old_split: Int, selected: Int, partners: Int) 
   proof trades_join(ours, theirs, selected, partners, new_ours, new_theirs)
   new_ours + new_theirs
 }
+
+// The layout after a pinned transfer, whose pins go where `slots` has its locks.
+fn transferred_around(before: [Role], old_split: Int, slots: [Role], gap: Int) -> List<Role> {
+  depth = count(before[..old_split + gap], :other)
+  free = layout.block(depth, count(before, :selected), count(before, :other) - depth)
+  layout.around_locks(slots, free)
+}

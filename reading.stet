@@ -9,7 +9,11 @@ fn answers<T>(items: [T], test: fn(Int, T) -> Bool) -> List<Bool> {
 }
 
 // The answers for the source, followed by those for the target.
-fn joined_answers<T>(source: [T], target: [T], test: fn(Place, T) -> Bool) -> List<Bool> {
+fn joined_answers<T, Answer: Plain + Equal>(
+  source: [T],
+  target: [T],
+  test: fn(Place, T) -> Answer,
+) -> List<Answer> {
   claim result.size == source.size + target.size
   claim every at in 0..source.size { result[at] == test(:source(at), source[at]) }
   claim every at in 0..target.size { result[source.size + at] == test(:target(at), target[at]) }
@@ -37,4 +41,27 @@ table role_of(is_selected: Bool, is_locked: Bool) -> Role? {
   true  | false => :selected
   false | true  => :locked
   false | false => :other
+}
+
+// The roles in a pinned move, for two lists that are joined at `old_split`. Only the pins are
+// `locked`, since a loosely locked item shifts like any other. Returns none if a selected item
+// isn't unlocked.
+fn read_pinned_roles(selected: [Bool], holds: [Hold], old_split: Int) -> List<Role>? {
+  require selected.size == holds.size
+
+  var found = List<Role>()
+  found.reserve(selected.size)
+  for at in 0..selected.size {
+    found.push(try pinned_role_of(selected[at], holds[at], at < old_split))
+  }
+
+  found
+}
+
+table pinned_role_of(is_selected: Bool, hold: Hold, is_in_source: Bool) -> Role? {
+  true  | :unlocked                          | true  => :selected
+  true  | :unlocked                          | false => :partner
+  true  | _                                  | _     => none
+  false | :unlocked or :loosely_locked       | _     => :other
+  false | :pinned_to_start or :pinned_to_end | _     => :locked
 }

@@ -7,7 +7,7 @@
 
 pub module
 
-part reading, planning, results, rules, proofs/moves, proofs/swaps, proofs/exchanges
+part reading, planning, pins, results, rules, proofs/moves, proofs/swaps, proofs/exchanges
 
 import ./layout
 import ./roles { Role, count, match_up, positions_of }
@@ -26,7 +26,7 @@ pub type Move =
   | gather
 
 // Only `moved` has new lists. Otherwise the ones that were passed in are still right.
-pub type Outcome<Lists> = moved(Lists) | unchanged(Unchanged) | blocked(Blocked)
+pub type Outcome<Lists, Why = Blocked> = moved(Lists) | unchanged(Unchanged) | blocked(Why)
 
 // Why there was nothing to do.
 pub type Unchanged = nothing_selected | already_there
@@ -41,6 +41,24 @@ pub type Blocked =
   | nothing_to_swap_with
   // An item is on both sides of a swap.
   | selections_overlap
+
+// How an item is held in a pinned move. All but `unlocked` count as locked.
+pub type Hold =
+  | unlocked
+  // It stays in its list, but may shift.
+  | loosely_locked
+  // It keeps its index.
+  | pinned_to_start
+  // It keeps the number of items that come after it.
+  | pinned_to_end
+
+// Why a pinned move couldn't be made. The first three mean what they do in Blocked.
+pub type PinnedBlocked =
+  | no_such_gap
+  | selected_item_is_locked
+  | nothing_to_swap_with
+  // The old place of the first pin that can't be kept, looking at the source before the target.
+  | no_room_for_pin(Place)
 
 pub data Reordered<T> {
   items: List<T>,
@@ -258,4 +276,31 @@ pub fn swap_between<T: Copy>(
   proof trading_lists_does_swap(before, after, joined_mapping(moved))
   proof if selected == partners { flipping_trades_places(before, after, joined_mapping(moved)) }
   :moved(moved)
+}
+
+// Like `transfer`, but the pinned items of both lists stay in place, and the rest flow around them.
+// The gap is counted with the pins in the target.
+pub fn transfer_pinned<T: Copy>(
+  source: [T],
+  is_selected: fn(Int, T) -> Bool,
+  hold_of: fn(Place, T) -> Hold,
+  target: [T],
+  gap: Int,
+) -> Outcome<Exchanged<T>, PinnedBlocked> {
+  if not (0 <= gap <= target.size) { return :blocked(:no_such_gap) }
+  holds = joined_answers(source, target, hold_of)
+  chosen = answers(source, is_selected) + List.filled(target.size, false)
+  before =
+    read_pinned_roles(chosen, holds, source.size) else return :blocked(:selected_item_is_locked)
+  leaving = count(before, :selected)
+  if leaving == 0 { return :unchanged(:nothing_selected) }
+
+  split = source.size - leaving
+  slots = match plan_pins(holds, source.size, split) {
+    :fits(planned) => planned
+    :no_room(pin) => return :blocked(:no_room_for_pin(pin))
+  }
+
+  after = transferred_around(before, source.size, slots, gap)
+  :moved(exchange(source, target, before, after, split))
 }

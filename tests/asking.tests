@@ -3,12 +3,15 @@
 // The claims about results leave out tests that have side effects, so each outcome is also compared
 // with the one for pure tests.
 import reorder { Place }
-import ./items { Item, Kind, Movable, all_moves, items_of, small_lists }
+import ./items {
+  Item, Kind, Movable, Row, all_moves, all_rows, items_of, items_of_rows, lists_of, made_movable,
+  small_lists,
+}
 
 // The questions that one test was asked. A position is counted through both lists, like an id.
 type Questions { positions: List<Int> = [] }
 
-fn Questions.answer(edit self, at: Int, item: Item, answer: Bool) -> Bool {
+fn Questions.answer<Answer: Plain>(edit self, at: Int, item: Item, answer: Answer) -> Answer {
   expect at == item.id and not @positions.has(at)
   @positions.push(at)
   answer
@@ -134,4 +137,42 @@ test "longer lists are asked about at most once too" (
   check_swap_within(kinds, rows.map(row => row == (:plain, true)))
   check_transfers(kinds, target)
   check_swap_between(kinds, target)
+}
+
+fn check_pinned_transfers(source_rows: [Row], target_rows: [Row]) {
+  source = items_of_rows(source_rows)
+  target = items_of_rows(target_rows, source.size)
+  for gap in -1..=target.size + 1 {
+    var selected = Questions {}, held = Questions {}
+    outcome = reorder.transfer_pinned(
+      source,
+      (at, item) => selected.answer(at, item, item.is_selected),
+      (place, item) => held.answer(joined_index(place, source.size), item, item.hold),
+      target,
+      gap,
+    )
+    if_pure = reorder.transfer_pinned(
+      source,
+      (_, item) => item.is_selected,
+      (_, item) => item.hold,
+      target,
+      gap,
+    )
+    expect outcome == if_pure
+    expect selected.positions.all(at => at < source.size)
+  }
+}
+
+test "a pinned move asks about each item at most once" {
+  lists = lists_of(all_rows, 2)
+  for source in lists {
+    for target in lists { check_pinned_transfers(source, target) }
+  }
+}
+
+test "a pinned move between longer lists asks at most once too" (
+  source: List<Row>,
+  target: List<Row>,
+) {
+  check_pinned_transfers(made_movable(source), made_movable(target))
 }

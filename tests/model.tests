@@ -1,7 +1,10 @@
 // Compares the package with a slow, plain model, which shuffles the items themselves as a person
 // would. The model calls nothing of the package's.
-import reorder { Exchanged, Move, Outcome, Place, Reordered, Side }
-import ./items { Item, Kind, Movable, all_moves, items_of, small_lists }
+import reorder { Exchanged, Move, Outcome, PinnedBlocked, Place, Reordered, Side }
+import ./items {
+  Item, Kind, Movable, Row, all_moves, all_rows, items_of, items_of_rows, lists_of, made_movable,
+  movable_rows, small_lists,
+}
 
 fn selected(items: [Item]) -> List<Item> { items.filter(item => item.is_selected) }
 
@@ -227,4 +230,104 @@ test "every swap within a short list matches the model" {
 test "a swap within a longer list matches the model" (rows: List<(Movable, Bool)>) {
   items = items_of(rows.map(row => row.0))
   check_swap_within(items, items.filter(item => rows[item.id] == (:plain, true)))
+}
+
+type Pinned = Outcome<Exchanged<Item>, PinnedBlocked>
+
+fn unpinned(items: [Item]) -> List<Item> {
+  items.filter(item => item.hold is :unlocked | :loosely_locked)
+}
+
+// Puts the pins of `items` back among `free`. Fails with the first one that can't be kept.
+fn with_pins_restored(items: [Item], free: [Item]) -> List<Item> {
+  new_size = free.size + items.size - unpinned(items).size
+  var pins = List<(Int, Item)>()
+  for at, item in items {
+    if item.hold == :pinned_to_start { pins.push((at, item)) }
+    if item.hold == :pinned_to_end { pins.push((new_size - 1 - items[at + 1..].size, item)) }
+  }
+
+  for nth, (index, pin) in pins {
+    if index < 0 or index >= new_size or (nth > 0 and index <= pins[nth - 1].0) { fail pin }
+  }
+
+  var list = copy free
+  for (index, pin) in pins { list.insert(index, pin) }
+  list
+}
+
+// Given what the plain move does to the lists without their pins, puts the pins back.
+fn repinned(source: [Item], target: [Item], plain: Outcome<Exchanged<Item>>) -> Pinned {
+  match plain {
+    :moved(free) => {
+      (new_source, new_target) = (
+        with_pins_restored(source, free.source.items),
+        with_pins_restored(target, free.target.items),
+      ) catch pin {
+        return :blocked(:no_room_for_pin(place_in(source, target, pin)))
+      }
+
+      :moved(exchanged(source, target, new_source, new_target))
+    }
+    :unchanged(why) => :unchanged(why)
+    :blocked(:no_such_gap) => :blocked(:no_such_gap)
+    :blocked(:selected_item_is_locked) => :blocked(:selected_item_is_locked)
+    :blocked(:nothing_to_swap_with) => :blocked(:nothing_to_swap_with)
+    :blocked(why) => panic("a move between lists gave {why}")
+  }
+}
+
+fn model_transfer_pinned(source: [Item], target: [Item], gap: Int) -> Pinned {
+  if gap < 0 or gap > target.size { return :blocked(:no_such_gap) }
+  if selected(source).any(item => item.is_locked) { return :blocked(:selected_item_is_locked) }
+
+  repinned(
+    source,
+    target,
+    model_transfer(unpinned(source), unpinned(target), unpinned(target[..gap]).size),
+  )
+}
+
+// Returns the outcome for gap 0.
+fn check_pinned_transfers(source_rows: [Row], target_rows: [Row]) -> Pinned {
+  source = items_of_rows(source_rows)
+  target = items_of_rows(target_rows.map(row => Row { ..row, is_selected: false }), source.size)
+  for gap in -1..=target.size + 1 {
+    outcome = reorder.transfer_pinned(
+      source,
+      (_, item) => item.is_selected,
+      (_, item) => item.hold,
+      target,
+      gap,
+    )
+    expect outcome == model_transfer_pinned(source, target, gap)
+  }
+
+  model_transfer_pinned(source, target, 0)
+}
+
+// The pins of a long random list seldom all fit. So this loosens the one that's blamed, and checks
+// again, until the rest do.
+fn check_until_pins_fit(source_rows: [Row], target_rows: [Row], check: fn([Row], [Row]) -> Pinned) {
+  var source = made_movable(source_rows), target = made_movable(target_rows)
+  while check(source, target) is :blocked(:no_room_for_pin(pin)) {
+    match pin {
+      :source(at) => source[at].hold = :loosely_locked
+      :target(at) => target[at].hold = :loosely_locked
+    }
+  }
+}
+
+test "every pinned transfer between short lists matches the model" {
+  targets = lists_of(all_rows.filter(row => not row.is_selected), 3)
+  for source in lists_of(all_rows, 3) {
+    for target in targets { _ = check_pinned_transfers(source, target) }
+  }
+}
+
+test "every pinned transfer between longer lists matches the model" (
+  source: List<Row>,
+  target: List<Row>,
+) {
+  check_until_pins_fit(source, target, check_pinned_transfers)
 }

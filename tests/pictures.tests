@@ -1,10 +1,20 @@
 // Lets a test draw a list as text, with a character for each item. A capital letter is selected, a
-// digit is locked, and "!" is both.
-import reorder { Exchanged, Outcome, Reordered }
+// digit is locked, and "!" is both. In a pinned move, a digit or "!" is pinned to the start, "$"
+// and "%" are pinned to the end, and "*" and "+" are loosely locked.
+import reorder { Exchanged, Hold, Outcome, Reordered }
 
 pub fn is_selected(item: Char) -> Bool { item is 'A'..='Z' | '!' }
 
 pub fn is_locked(item: Char) -> Bool { item is '0'..='9' | '!' }
+
+pub fn hold_of(item: Char) -> Hold {
+  match item {
+    '0'..='9' | '!' => :pinned_to_start
+    '$' | '%' => :pinned_to_end
+    '*' | '+' => :loosely_locked
+    else => :unlocked
+  }
+}
 
 pub fn draw(items: [Char]) -> Text { items.map(item => "{item}").join("") }
 

@@ -1,0 +1,86 @@
+import reorder { Blocked, Exchanged, Outcome, PinnedBlocked, Side }
+import ./pictures { describe_both, draw, hold_of, is_locked, is_selected }
+
+type Pinned = Outcome<Exchanged<Char>, PinnedBlocked>
+
+fn lists(outcome: Pinned) -> Text {
+  :moved(moved) = outcome else return "nothing moved"
+  "{draw(moved.source.items)}/{draw(moved.target.items)}"
+}
+
+fn transferred(source: Str, target: Str, gap: Int) -> Pinned {
+  reorder.transfer_pinned(
+    source.char_list(),
+    (_, c) => is_selected(c),
+    (_, c) => hold_of(c),
+    target.char_list(),
+    gap,
+  )
+}
+
+test "a pinned transfer keeps the pins of both lists, and maps every item" {
+  expect transferred("aB1cDe", "x2yz", 1) == :moved(Exchanged {
+    source: Side {
+      items: "ac1e".char_list(),
+      selection: [],
+      new_place: [:source(0), :target(2), :source(2), :source(1), :target(3), :source(3)],
+    },
+    target: Side {
+      items: "x2BDyz".char_list(),
+      selection: [2, 3],
+      new_place: [:target(0), :target(1), :target(4), :target(5)],
+    },
+  })
+}
+
+test "a plain transfer of the same lists shifts their locked items" {
+  outcome = reorder.transfer(
+    "aB1cDe".char_list(),
+    (_, c) => is_selected(c),
+    (_, c) => is_locked(c),
+    "x2yz".char_list(),
+    1,
+  )
+  expect describe_both(outcome) == "a1ce/xBD2yz"
+}
+
+// A new case would break every caller that has an arm for each.
+test "the plain calls' reasons don't include pins" {
+  expect Blocked.all == [
+    :no_such_gap,
+    :selected_item_is_locked,
+    :locks_in_the_way,
+    :nothing_to_swap_with,
+    :selections_overlap,
+  ]
+}
+
+test "a selection that's sent to an end lands inside the pins there" {
+  expect lists(transferred("1aBc$", "2x%", 0)) == "1ac$/2Bx%"
+  expect lists(transferred("1aBc$", "2x%", 3)) == "1ac$/2xB%"
+  expect lists(transferred("1AB$", "", 0)) == "1$/AB"
+}
+
+test "loosely locked items shift, and flow around the pins" {
+  expect lists(transferred("A*1bc", "+2x", 0)) == "*b1c/A2+x"
+  expect lists(transferred("A*bc", "+x", 0)) == "*bc/A+x"
+}
+
+test "a list that shrinks may have no room for a pin" {
+  expect lists(transferred("Ab1c", "x", 0)) == "bc1/Ax"
+  expect transferred("AB1c", "x", 0) == :blocked(:no_room_for_pin(:source(2)))
+  expect transferred("A1$", "x", 0) == :blocked(:no_room_for_pin(:source(2)))
+  expect transferred("$A", "x", 0) == :blocked(:no_room_for_pin(:source(0)))
+}
+
+test "the pins of a list that grows can't meet or change order" {
+  expect transferred(each("A", "AB"), "%2", 0) == :blocked(:no_room_for_pin(:target(1)))
+}
+
+test "a transfer blames the first pin that can't be kept, if there's no other reason" {
+  expect transferred("AB12", "%3", 0) == :blocked(:no_room_for_pin(:source(2)))
+  expect transferred("AB12", "%3", each(-1, 3, Int.min_value(), Int.max_value()))
+    == :blocked(:no_such_gap)
+  expect transferred("AB!2", "%3", 0) == :blocked(:selected_item_is_locked)
+  expect transferred("ab12", "%3", 0) == :unchanged(:nothing_selected)
+}
