@@ -304,3 +304,30 @@ pub fn transfer_pinned<T: Copy>(
   after = transferred_around(before, source.size, slots, gap)
   :moved(exchange(source, target, before, after, split))
 }
+
+// Like `swap_between`, but the pinned items of both lists stay in place, and the rest flow around
+// them.
+pub fn swap_between_pinned<T: Copy>(
+  source: [T],
+  target: [T],
+  is_selected: fn(Place, T) -> Bool,
+  hold_of: fn(Place, T) -> Hold,
+) -> Outcome<Exchanged<T>, PinnedBlocked> {
+  holds = joined_answers(source, target, hold_of)
+  before = read_pinned_roles(joined_answers(source, target, is_selected), holds, source.size)
+    else return :blocked(:selected_item_is_locked)
+  selected = count(before, :selected)
+  partners = count(before, :partner)
+  if selected == 0 and partners == 0 { return :unchanged(:nothing_selected) }
+  if selected == 0 or partners == 0 { return :blocked(:nothing_to_swap_with) }
+
+  split = source.size - selected + partners
+  slots = match plan_pins(holds, source.size, split) {
+    :fits(planned) => planned
+    :no_room(pin) => return :blocked(:no_room_for_pin(pin))
+  }
+
+  free = layout.traded(before, selected, partners)
+  after = layout.around_locks(slots, free)
+  :moved(exchange(source, target, before, after, split))
+}

@@ -1,6 +1,6 @@
 // Runs every kind of move on a million items, and prints how long each took. Work that grew with
 // the square of a list's size would go far over the time limit.
-import reorder { Exchanged, Move, Outcome, Reordered }
+import reorder { Exchanged, Hold, Move, Outcome, Place, Reordered }
 
 const size = 1_000_000
 
@@ -19,7 +19,7 @@ fn is_partner(item: Int) -> Bool { kind(item) == 3 }
 
 fn is_locked(item: Int) -> Bool { kind(item) == 4 }
 
-fn timed_outcome<R>(name: Str, work: fn() -> Outcome<R>) -> Outcome<R> {
+fn timed_outcome<R, Why>(name: Str, work: fn() -> Outcome<R, Why>) -> Outcome<R, Why> {
   start = Clock.monotonic()
   outcome = work()
   taken = Clock.monotonic() - start
@@ -28,7 +28,7 @@ fn timed_outcome<R>(name: Str, work: fn() -> Outcome<R>) -> Outcome<R> {
   outcome
 }
 
-fn timed<R>(name: Str, work: fn() -> Outcome<R>) -> R {
+fn timed<R, Why>(name: Str, work: fn() -> Outcome<R, Why>) -> R {
   :moved(lists) = timed_outcome(name, work) else panic("{name} moved nothing")
   lists
 }
@@ -89,6 +89,72 @@ fn run_lopsided_swaps(items: [Int]) {
   check_between(items, traded)
 }
 
+// Each half of the items is a list. Its locked items are pinned to an end if they're near it, which
+// leaves the list room to shrink.
+fn hold_of(item: Int) -> Hold {
+  if not is_locked(item) { return :unlocked }
+  match item % (size / 2) / (size / 8) {
+    0 => :pinned_to_start
+    3 => :pinned_to_end
+    else => :loosely_locked
+  }
+}
+
+fn check_pins(items: [Int], new_items: [Int]) {
+  for at, item in items {
+    needed = match hold_of(item) {
+      :unlocked | :loosely_locked => continue
+      :pinned_to_start => at
+      :pinned_to_end => at + new_items.size - items.size
+    }
+
+    if new_items[needed] != item { panic("pinned item {item} moved") }
+  }
+}
+
+fn run_pinned_moves(items: [Int]) {
+  (source, target) = (items[..size / 2], items[size / 2..])
+  sent = timed(
+    "transfer_pinned",
+    () => reorder.transfer_pinned(
+      source,
+      (_, n) => is_selected(n),
+      (_, n) => hold_of(n),
+      target,
+      size / 4,
+    ),
+  )
+  traded = timed(
+    "swap_between_pinned",
+    () => reorder.swap_between_pinned(
+      source,
+      target,
+      (place, n) => if place is :source(_) { is_selected(n) } else { is_partner(n) },
+      (_, n) => hold_of(n),
+    ),
+  )
+  for moved in [sent, traded] {
+    check_between(items, moved)
+    check_pins(source, moved.source.items)
+    check_pins(target, moved.target.items)
+  }
+
+  // Every item but the one that leaves is pinned, and only the last pin can't be kept.
+  crowded = timed_outcome(
+    "no room for a pin",
+    () => reorder.transfer_pinned(
+      items,
+      (_, n) => n == 0,
+      (_, n) => if n == 0 { :unlocked } else { :pinned_to_start },
+      [],
+      0,
+    ),
+  )
+  if crowded != :blocked(:no_room_for_pin(:source(size - 1))) {
+    panic("the last pin wasn't blamed")
+  }
+}
+
 fn main() {
   items = List.filled_by(size, at => at)
   moves: List<Move> = [:nudge_up, :nudge_down, :to_start, :to_end, :drop(size / 2), :gather]
@@ -132,4 +198,5 @@ fn main() {
 
   run_idle_moves(items)
   run_lopsided_swaps(items)
+  run_pinned_moves(items)
 }

@@ -163,10 +163,32 @@ fn check_pinned_transfers(source_rows: [Row], target_rows: [Row]) {
   }
 }
 
+fn check_pinned_swap(source_rows: [Row], target_rows: [Row]) {
+  source = items_of_rows(source_rows)
+  target = items_of_rows(target_rows, source.size)
+  var selected = Questions {}, held = Questions {}
+  outcome = reorder.swap_between_pinned(
+    source,
+    target,
+    (place, item) => selected.answer(joined_index(place, source.size), item, item.is_selected),
+    (place, item) => held.answer(joined_index(place, source.size), item, item.hold),
+  )
+  if_pure = reorder.swap_between_pinned(
+    source,
+    target,
+    (_, item) => item.is_selected,
+    (_, item) => item.hold,
+  )
+  expect outcome == if_pure
+}
+
 test "a pinned move asks about each item at most once" {
   lists = lists_of(all_rows, 2)
   for source in lists {
-    for target in lists { check_pinned_transfers(source, target) }
+    for target in lists {
+      check_pinned_transfers(source, target)
+      check_pinned_swap(source, target)
+    }
   }
 }
 
@@ -175,4 +197,5 @@ test "a pinned move between longer lists asks at most once too" (
   target: List<Row>,
 ) {
   check_pinned_transfers(made_movable(source), made_movable(target))
+  check_pinned_swap(made_movable(source), made_movable(target))
 }

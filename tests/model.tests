@@ -331,3 +331,35 @@ test "every pinned transfer between longer lists matches the model" (
 ) {
   check_until_pins_fit(source, target, check_pinned_transfers)
 }
+
+fn model_swap_pinned(source: [Item], target: [Item]) -> Pinned {
+  if selected(source + target).any(item => item.is_locked) {
+    return :blocked(:selected_item_is_locked)
+  }
+
+  repinned(source, target, model_swap_between(unpinned(source), unpinned(target)))
+}
+
+fn check_pinned_swap(source_rows: [Row], target_rows: [Row]) -> Pinned {
+  source = items_of_rows(source_rows)
+  target = items_of_rows(target_rows, source.size)
+  outcome = reorder.swap_between_pinned(
+    source,
+    target,
+    (_, item) => item.is_selected,
+    (_, item) => item.hold,
+  )
+  expect outcome == model_swap_pinned(source, target)
+  outcome
+}
+
+test "every pinned swap between short lists matches the model" {
+  lists = each(lists_of(all_rows, 3), lists_of(movable_rows, 4))
+  for source in lists {
+    for target in lists { _ = check_pinned_swap(source, target) }
+  }
+}
+
+test "a pinned swap between longer lists matches the model" (source: List<Row>, target: List<Row>) {
+  check_until_pins_fit(source, target, check_pinned_swap)
+}

@@ -1,4 +1,5 @@
-import reorder { Blocked, Exchanged, Outcome, PinnedBlocked, Side }
+import reorder { Blocked, Exchanged, Hold, Outcome, PinnedBlocked, Side }
+import ./items { Item, Kind, Movable, items_of, small_lists }
 import ./pictures { describe_both, draw, hold_of, is_locked, is_selected }
 
 type Pinned = Outcome<Exchanged<Char>, PinnedBlocked>
@@ -83,4 +84,81 @@ test "a transfer blames the first pin that can't be kept, if there's no other re
     == :blocked(:no_such_gap)
   expect transferred("AB!2", "%3", 0) == :blocked(:selected_item_is_locked)
   expect transferred("ab12", "%3", 0) == :unchanged(:nothing_selected)
+}
+
+fn swapped(source: Str, target: Str) -> Pinned {
+  reorder.swap_between_pinned(
+    source.char_list(),
+    target.char_list(),
+    (_, c) => is_selected(c),
+    (_, c) => hold_of(c),
+  )
+}
+
+test "a pinned swap keeps the pins of both lists, and maps every item" {
+  expect swapped("A1bc$", "X2YZw%") == :moved(Exchanged {
+    source: Side {
+      items: "X1YZbc$".char_list(),
+      selection: [0, 2, 3],
+      new_place: [:target(0), :source(1), :source(4), :source(5), :source(6)],
+    },
+    target: Side {
+      items: "A2w%".char_list(),
+      selection: [0],
+      new_place: [:source(0), :target(1), :source(2), :source(3), :target(2), :target(3)],
+    },
+  })
+}
+
+test "a swap blames the first pin that can't be kept, if there's no other reason" {
+  expect swapped("A", "XY2") == :blocked(:no_room_for_pin(:target(2)))
+  expect swapped("A$1", "XY2") == :blocked(:no_room_for_pin(:source(2)))
+  expect swapped("A", "XY!") == :blocked(:selected_item_is_locked)
+  expect swapped("AB12", "%3") == :blocked(:nothing_to_swap_with)
+  expect swapped("ab12", "%3") == :unchanged(:nothing_selected)
+}
+
+fn loose_hold(item: Item) -> Hold {
+  if item.is_locked { :loosely_locked } else { :unlocked }
+}
+
+fn agree(pinned: Outcome<Exchanged<Item>, PinnedBlocked>, plain: Outcome<Exchanged<Item>>) -> Bool {
+  match pinned {
+    :moved(moved) => plain == :moved(moved)
+    :unchanged(why) => plain == :unchanged(why)
+    :blocked(why) => plain is :blocked(reason) and reason.name == why.name
+  }
+}
+
+fn check_without_pins(source_kinds: [Kind], target_kinds: [Kind]) {
+  source = items_of(source_kinds)
+  target = items_of(target_kinds, source.size)
+  for gap in -1..=target.size + 1 {
+    expect agree(
+      reorder.transfer_pinned(
+        source,
+        (_, x) => x.is_selected,
+        (_, x) => loose_hold(x),
+        target,
+        gap,
+      ),
+      reorder.transfer(source, (_, x) => x.is_selected, (_, x) => x.is_locked, target, gap),
+    )
+  }
+
+  expect agree(
+    reorder.swap_between_pinned(source, target, (_, x) => x.is_selected, (_, x) => loose_hold(x)),
+    reorder.swap_between(source, target, (_, x) => x.is_selected, (_, x) => x.is_locked),
+  )
+}
+
+test "with nothing pinned, short lists get the plain move's answer" {
+  short = small_lists(3)
+  for source in short {
+    for target in short { check_without_pins(source, target) }
+  }
+}
+
+test "with nothing pinned, longer lists get it too" (source: List<Movable>, target: List<Movable>) {
+  check_without_pins(source.map(kind => kind), target.map(kind => kind))
 }
