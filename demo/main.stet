@@ -1,15 +1,17 @@
 // A layer panel that uses the package. It keeps its selection and its cursor as indexes, and brings
 // them up to date after each move.
-import reorder { Move }
+import reorder { Hold, Move }
 
-data Layer { name: Text, is_locked: Bool = false }
+data Layer { name: Text, hold: Hold = :unlocked }
+
+fn Layer.is_locked(self) -> Bool { @hold != :unlocked }
 
 type Panel { layers: List<Layer>, selection: Set<Int>, cursor: Int }
 
 // Makes a move, and returns a line for the status bar.
 fn Panel.apply(edit self, wanted: Move) -> Text {
   outcome =
-    reorder.move(@layers, (at, _) => @selection.has(at), (_, layer) => layer.is_locked, wanted)
+    reorder.move(@layers, (at, _) => @selection.has(at), (_, layer) => layer.is_locked(), wanted)
   match take outcome {
     :moved(moved) => {
       @selection = Set.of(moved.selection)
@@ -24,10 +26,10 @@ fn Panel.apply(edit self, wanted: Move) -> Text {
 
 // Moves the selected layers to the top of another document, and returns a line for the status bar.
 fn Panel.send_to(edit self, edit other: Panel) -> Text {
-  outcome = reorder.transfer(
+  outcome = reorder.transfer_pinned(
     @layers,
     (at, _) => @selection.has(at),
-    (_, layer) => layer.is_locked,
+    (_, layer) => layer.hold,
     other.layers,
     0,
   )
@@ -39,12 +41,15 @@ fn Panel.send_to(edit self, edit other: Panel) -> Text {
       other = Panel {
         layers: moved.target.items,
         selection: Set.of(moved.target.selection),
-        cursor: 0,
+        // A panel that was empty had no layer under its cursor.
+        cursor: if moved.target.new_place.get(other.cursor) is some(:target(at)) { at } else { 0 },
       }
 
       "{@picture()}  |  {other.picture()}"
     }
     :unchanged(why) => "nothing to do: {why.name}"
+    :blocked(:no_room_for_pin(:source(at))) => "blocked: no room for {@layers[at].name}"
+    :blocked(:no_room_for_pin(:target(at))) => "blocked: no room for {other.layers[at].name}"
     :blocked(why) => "blocked: {why.name}"
   }
 }
@@ -54,7 +59,7 @@ fn Panel.picture(self) -> Text {
   for at, layer in @layers {
     name = if at == @cursor { ">{layer.name}" } else { layer.name }
     names.push(
-      if @selection.has(at) { "[{name}]" } else if layer.is_locked { "({name})" } else { name }
+      if @selection.has(at) { "[{name}]" } else if layer.is_locked() { "({name})" } else { name }
     )
   }
 
@@ -64,10 +69,10 @@ fn Panel.picture(self) -> Text {
 fn main() {
   var poster = Panel {
     layers: [
-      Layer { name: "frame", is_locked: true },
+      Layer { name: "frame", hold: :loosely_locked },
       Layer { name: "title" },
       Layer { name: "bird" },
-      Layer { name: "grid", is_locked: true },
+      Layer { name: "grid", hold: :loosely_locked },
       Layer { name: "tree" },
       Layer { name: "cloud" },
       Layer { name: "sky" },
@@ -76,7 +81,15 @@ fn main() {
     cursor: 4,
   }
 
-  var flyer = Panel { layers: [Layer { name: "paper" }], selection: Set(), cursor: 0 }
+  var flyer = Panel {
+    layers: [
+      Layer { name: "logo", hold: :pinned_to_start },
+      Layer { name: "photo" },
+      Layer { name: "paper", hold: :pinned_to_end },
+    ],
+    selection: Set(),
+    cursor: 1,
+  }
 
   Console.print("[selected] (locked) >cursor")
   Console.print("at first   {poster.picture()}")
