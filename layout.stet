@@ -154,17 +154,11 @@ fn share(place: Int, places: Int, arriving: Int) -> Int {
 pub fn around_locks(roles: [Role], free: [Role]) -> List<Role> {
   proved require free.count_of(:locked) == 0
   proved require free.size == roles.size - roles.count_of(:locked)
-  claim same_locks(roles, result)
+  claim is_filled(roles, free, result)
   claim every role: Role {
     result.count_of(role)
       == if role == :locked { roles.count_of(role) } else { free.count_of(role) }
   }
-
-  claim every at in 0..roles.size {
-    roles[at] == :locked or free.get(free_index(roles, at)) == result[at]
-  }
-
-  claim every at in 0..=roles.size { has_free_counts(roles, at, free, result) }
 
   proof counts_add_up(roles)
   proof counts_add_up(free)
@@ -253,6 +247,15 @@ pub spec fn has_free_counts(roles: [Role], at: Int, free: [Role], layout: [Role]
     and every role: Role {
       role == :locked or layout[..at].count_of(role) == free[..free_index(roles, at)].count_of(role)
     }
+}
+
+// The layout has its locks where `roles` has them, and the roles of `free` in between.
+pub spec fn is_filled(roles: [Role], free: [Role], layout: [Role]) -> Bool {
+  same_locks(roles, layout)
+    and (every at in 0..roles.size {
+      roles[at] == :locked or free.get(free_index(roles, at)) == layout[at]
+    })
+    and every at in 0..=roles.size { has_free_counts(roles, at, free, layout) }
 }
 
 pub spec fn flipped(role: Role) -> Role {

@@ -8,23 +8,45 @@ type PinPlan<Position> = fits(List<Role>) | no_room(Position)
 // Plans for two lists that are joined end to end. The source ends at `old_split` before the move,
 // and at `split` after it.
 fn plan_pins(holds: [Hold], old_split: Int, split: Int) -> PinPlan<Place> {
-  require 0 <= old_split <= holds.size, 0 <= split <= holds.size
+  proved require 0 <= old_split <= holds.size and 0 <= split <= holds.size
+  claim match result {
+    :fits(slots) => has_joined_slots(holds, old_split, slots, split)
+    :no_room(pin) => is_to_blame(holds, old_split, split, pin)
+  }
 
   ours = match plan_list(holds[..old_split], split) {
     :fits(slots) => slots
     :no_room(at) => return :no_room(:source(at))
   }
 
-  match plan_list(holds[old_split..], holds.size - split) {
-    :fits(theirs) => :fits(ours + theirs)
-    :no_room(at) => :no_room(:target(at))
+  theirs = match plan_list(holds[old_split..], holds.size - split) {
+    :fits(slots) => slots
+    :no_room(at) => return :no_room(:target(at))
   }
+
+  proof slots_join(holds, old_split, ours, theirs)
+  :fits(ours + theirs)
 }
 
 fn plan_list(holds: [Hold], new_size: Size) -> PinPlan<Int> {
+  claim match result {
+    :fits(slots) => slots.size == new_size and has_room(holds, new_size) and has_slots(holds, slots)
+    :no_room(pin) => is_first_without_room(holds, new_size, pin)
+  }
+
   var slots = List<Role>()
   slots.reserve(new_size)
   for at, hold in holds {
+    invariant slots.size <= new_size and slots.count_of(:locked) == pin_count(holds[..at])
+    invariant every i in 0..at { has_room_for(holds, new_size, i) }
+    invariant every i in 0..at {
+      not is_pin(holds[i]) or is_slot(holds, i, slots, needed_index(holds, new_size, i))
+    }
+
+    invariant slots.size == 0 or any i in 0..at {
+      is_pin(holds[i]) and needed_index(holds, new_size, i) == slots.size - 1
+    }
+
     needed = match hold {
       :unlocked | :loosely_locked => continue
       :pinned_to_start => at

@@ -28,7 +28,7 @@ fn depths_after(before: [Role], depths: [Int], wanted: Move) -> List<Int> {
 
 // The layout after a transfer, for two lists that are joined at `old_split`.
 fn transferred(before: [Role], old_split: Int, leaving: Int, gap: Int) -> List<Role> {
-  proved require has_sides(before, old_split, :selected, :other)
+  proved require has_sides(before, old_split, :selected, :other) and not before.has(:locked)
   proved require leaving == before.count_of(:selected) and 0 <= gap <= before.size - old_split
   claim crosses(before, old_split, result, old_split - leaving)
   claim layout.is_block(result, old_split - leaving + gap, old_split + gap)
@@ -41,7 +41,7 @@ fn transferred(before: [Role], old_split: Int, leaving: Int, gap: Int) -> List<R
 
 // Trades each list's part of the layout by itself, so that no unselected item changes lists.
 fn traded_between(before: [Role], old_split: Int, selected: Int, partners: Int) -> List<Role> {
-  proved require has_sides(before, old_split, :selected, :partner)
+  proved require has_sides(before, old_split, :selected, :partner) and not before.has(:locked)
   proved require selected == before.count_of(:selected) and selected > 0
   proved require partners == before.count_of(:partner) and partners > 0
   claim crosses(before, old_split, result, old_split - selected + partners)
@@ -70,7 +70,23 @@ fn traded_between(before: [Role], old_split: Int, selected: Int, partners: Int) 
 
 // The layout after a pinned transfer, whose pins go where `slots` has its locks.
 fn transferred_around(before: [Role], old_split: Int, slots: [Role], gap: Int) -> List<Role> {
+  spec split = old_split - before.count_of(:selected)
+
+  proved require has_sides(before, old_split, :selected, :other)
+    and 0 <= gap <= before.size - old_split
+  proved require has_same_pins(before, old_split, slots, split)
+  claim crosses(before, old_split, result, split) and roles.same_locks(slots, result)
+  claim has_new_depths(before, :drop(old_split + gap), result)
+
   depth = count(before[..old_split + gap], :other)
   free = layout.block(depth, count(before, :selected), count(before, :other) - depth)
-  layout.around_locks(slots, free)
+  prove before.count_of(:partner) == 0
+    and free.count_of(:partner) == 0
+    and free.count_of(:locked) == 0
+  proof roles.counts_add_up(before)
+  after = layout.around_locks(slots, free)
+  prove roles.same_counts(before, after)
+  proof block_crosses(before, old_split, slots, free, after, split, depth)
+  proof block_has_one_depth(slots, free, after, depth, depth + before.count_of(:selected))
+  after
 }

@@ -1,7 +1,7 @@
 // A generic function is proved for the types and closures that the package gives it, and this file
 // gives it the most general ones. Each test looks its answer up by position in a list that may hold
 // anything, so it stands for any test that a caller could write. Users can't import this file.
-import ./reorder { Exchanged, Move, Outcome, Place, Reordered }
+import ./reorder { Exchanged, Hold, Move, Outcome, PinnedBlocked, Place, Reordered }
 
 // This holds the whole package to what a caller with the same line needs. It isn't in reorder.stet,
 // because `stet add` would then refuse the guards in generic code that only claims rule out.
@@ -10,7 +10,7 @@ must not panic
 fn says(answers: [Bool], at: Int) -> Bool { answers.get(at) == true }
 
 // A test may count on being given an item with its own position, as `(at, _) => flags[at]` does.
-// These two panic if they aren't, so the claims that nothing panics rule that out as well.
+// These three panic if they aren't, so the claims that nothing panics rule that out as well.
 fn says_of_item(answers: [Bool], items: [Int], at: Int, item: Int) -> Bool {
   require items.get(at) == item
 
@@ -24,6 +24,21 @@ fn has_item(places: [Place], source: [Int], target: [Int], place: Place, item: I
   }
 
   places.has(place)
+}
+
+fn hold_of_item(
+  holds: Map<Place, Hold>,
+  source: [Int],
+  target: [Int],
+  place: Place,
+  item: Int,
+) -> Hold {
+  require match place {
+    :source(at) => source.get(at) == item
+    :target(at) => target.get(at) == item
+  }
+
+  holds.get(place) else :unlocked
 }
 
 pub fn move(
@@ -93,6 +108,42 @@ pub fn swap_between(
     target,
     (place, item) => has_item(selected, source, target, place, item),
     (place, item) => has_item(locked, source, target, place, item),
+  )
+}
+
+pub fn transfer_pinned(
+  source: [Int],
+  selected: [Bool],
+  holds: Map<Place, Hold>,
+  target: [Int],
+  gap: Int,
+) -> Outcome<Exchanged<Int>, PinnedBlocked> {
+  claim never panics
+  claim terminates
+
+  reorder.transfer_pinned(
+    source,
+    (at, item) => says_of_item(selected, source, at, item),
+    (place, item) => hold_of_item(holds, source, target, place, item),
+    target,
+    gap,
+  )
+}
+
+pub fn swap_between_pinned(
+  source: [Int],
+  target: [Int],
+  selected: [Place],
+  holds: Map<Place, Hold>,
+) -> Outcome<Exchanged<Int>, PinnedBlocked> {
+  claim never panics
+  claim terminates
+
+  reorder.swap_between_pinned(
+    source,
+    target,
+    (place, item) => has_item(selected, source, target, place, item),
+    (place, item) => hold_of_item(holds, source, target, place, item),
   )
 }
 

@@ -48,6 +48,9 @@ table role_of(is_selected: Bool, is_locked: Bool) -> Role? {
 // isn't unlocked.
 fn read_pinned_roles(selected: [Bool], holds: [Hold], old_split: Int) -> List<Role>? {
   require selected.size == holds.size
+  claim (result is none) == overlap(selected, holds.map(hold => hold != :unlocked))
+  claim if result is some(found) { found.size == selected.size }
+  claim if result is some(found) { found == with_pins(joined_roles(selected, old_split), holds) }
 
   var found = List<Role>()
   found.reserve(selected.size)

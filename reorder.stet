@@ -7,7 +7,15 @@
 
 pub module
 
-part reading, planning, pins, results, rules, proofs/moves, proofs/swaps, proofs/exchanges
+part reading
+part planning
+part pins
+part results
+part rules
+part proofs/moves
+part proofs/swaps
+part proofs/exchanges
+part proofs/pins
 
 import ./layout
 import ./roles { Role, count, match_up, positions_of }
@@ -179,9 +187,11 @@ pub fn swap_within<T: Copy>(
   if selected == 0 or partners == 0 { return :blocked(:nothing_to_swap_with) }
 
   free = layout.traded(before, selected, partners)
+  proof roles.counts_add_up(before)
+  proof roles.counts_add_up(free)
   after = layout.around_locks(before, free)
   moved = rearrange(items, before, after)
-  proof trading_does_swap(before, free, after, moved.new_index)
+  proof trading_does_swap(before, before, free, after, moved.new_index)
   proof if selected == partners { flipping_trades_places(before, after, moved.new_index) }
   :moved(moved)
 }
@@ -287,22 +297,55 @@ pub fn transfer_pinned<T: Copy>(
   target: [T],
   gap: Int,
 ) -> Outcome<Exchanged<T>, PinnedBlocked> {
+  spec own = answers(source, is_selected) + target.map(_ => false)
+  spec held = joined_answers(source, target, hold_of)
+  spec was = with_pins(joined_roles(own, source.size), held)
+  spec bad_gap = gap < 0 or gap > target.size
+  spec bad_selection = overlap(own, held.map(hold => hold != :unlocked))
+
+  claim match result {
+    :moved(moved) => not bad_gap
+      and not bad_selection
+      and own.has(true)
+      and is_fair_exchange(source, target, was, moved)
+      and keeps_pins(held[..source.size], moved.source)
+      and keeps_pins(held[source.size..], moved.target)
+      // With the lists joined, a transfer is a drop into one of the target's gaps.
+      and does_move(was, :drop(source.size + gap), joined_mapping(moved))
+    :blocked(:no_such_gap) => bad_gap
+    :blocked(:selected_item_is_locked) => not bad_gap and bad_selection
+    :unchanged(:nothing_selected) => not bad_gap and not own.has(true)
+    :blocked(:no_room_for_pin(pin)) => not bad_gap
+      and not bad_selection
+      and own.has(true)
+      and is_to_blame(held, source.size, source.size - was.count_of(:selected), pin)
+    else => false
+  }
+
   if not (0 <= gap <= target.size) { return :blocked(:no_such_gap) }
   holds = joined_answers(source, target, hold_of)
   chosen = answers(source, is_selected) + List.filled(target.size, false)
   before =
     read_pinned_roles(chosen, holds, source.size) else return :blocked(:selected_item_is_locked)
   leaving = count(before, :selected)
+  prove chosen == own
+  prove before == was
+  prove (leaving > 0) == own.has(true)
   if leaving == 0 { return :unchanged(:nothing_selected) }
 
+  proof sides_have_counts(before, source.size)
   split = source.size - leaving
   slots = match plan_pins(holds, source.size, split) {
     :fits(planned) => planned
     :no_room(pin) => return :blocked(:no_room_for_pin(pin))
   }
 
+  proof locks_count_pins(before, holds)
   after = transferred_around(before, source.size, slots, gap)
-  :moved(exchange(source, target, before, after, split))
+  moved = exchange(source, target, before, after, split)
+  proof pins_reach_slots(before, holds, source.size, slots, after, split, joined_mapping(moved))
+  proof new_depths_do_move(before, :drop(source.size + gap), after, joined_mapping(moved))
+  :moved(moved)
 }
 
 // Like `swap_between`, but the pinned items of both lists stay in place, and the rest flow around
@@ -313,14 +356,41 @@ pub fn swap_between_pinned<T: Copy>(
   is_selected: fn(Place, T) -> Bool,
   hold_of: fn(Place, T) -> Hold,
 ) -> Outcome<Exchanged<T>, PinnedBlocked> {
+  spec chosen = joined_answers(source, target, is_selected)
+  spec held = joined_answers(source, target, hold_of)
+  spec was = with_pins(joined_roles(chosen, source.size), held)
+  spec bad_selection = overlap(chosen, held.map(hold => hold != :unlocked))
+  spec new_size = source.size - was.count_of(:selected) + was.count_of(:partner)
+
+  claim match result {
+    :moved(moved) => not bad_selection
+      and was.has(:selected)
+      and was.has(:partner)
+      and is_fair_exchange(source, target, was, moved)
+      and keeps_pins(held[..source.size], moved.source)
+      and keeps_pins(held[source.size..], moved.target)
+      and does_swap(was, joined_mapping(moved))
+    :blocked(:selected_item_is_locked) => bad_selection
+    :blocked(:nothing_to_swap_with) => not bad_selection and was.has(:selected) != was.has(:partner)
+    :unchanged(:nothing_selected) => not chosen.has(true)
+    :blocked(:no_room_for_pin(pin)) => not bad_selection
+      and was.has(:selected)
+      and was.has(:partner)
+      and is_to_blame(held, source.size, new_size, pin)
+    else => false
+  }
+
   holds = joined_answers(source, target, hold_of)
   before = read_pinned_roles(joined_answers(source, target, is_selected), holds, source.size)
     else return :blocked(:selected_item_is_locked)
   selected = count(before, :selected)
   partners = count(before, :partner)
+  prove before == was
+  prove every at in 0..chosen.size { chosen[at] == (before[at] is :selected | :partner) }
   if selected == 0 and partners == 0 { return :unchanged(:nothing_selected) }
   if selected == 0 or partners == 0 { return :blocked(:nothing_to_swap_with) }
 
+  proof sides_have_counts(before, source.size)
   split = source.size - selected + partners
   slots = match plan_pins(holds, source.size, split) {
     :fits(planned) => planned
@@ -328,6 +398,13 @@ pub fn swap_between_pinned<T: Copy>(
   }
 
   free = layout.traded(before, selected, partners)
+  proof locks_count_pins(before, holds)
+  proof roles.counts_add_up(before)
+  proof roles.counts_add_up(free)
   after = layout.around_locks(slots, free)
-  :moved(exchange(source, target, before, after, split))
+  proof trading_crosses(before, source.size, slots, free, after, split)
+  moved = exchange(source, target, before, after, split)
+  proof pins_reach_slots(before, holds, source.size, slots, after, split, joined_mapping(moved))
+  proof trading_does_swap(before, slots, free, after, joined_mapping(moved))
+  :moved(moved)
 }

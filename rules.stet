@@ -179,9 +179,9 @@ spec fn only_selected_cross<T>(was: [Role], moved: Exchanged<T>) -> Bool {
   places.size == was.size and every i in 0..was.size {
     match places[i] {
       :source(at) => 0 <= at < moved.source.items.size
-        and (i < moved.source.new_place.size) == (was[i] == :other)
+        and (i < moved.source.new_place.size) == (was[i] is :other | :locked)
       :target(at) => 0 <= at < moved.target.items.size
-        and (i < moved.source.new_place.size) != (was[i] == :other)
+        and (i < moved.source.new_place.size) != (was[i] is :other | :locked)
     }
   }
 }
@@ -200,4 +200,67 @@ spec fn is_fair_exchange<T>(source: [T], target: [T], was: [Role], moved: Exchan
       new_index,
       moved.target.selection.map(at => moved.source.items.size + at),
     )
+}
+
+spec fn is_pin(hold: Hold) -> Bool { hold is :pinned_to_start | :pinned_to_end }
+
+// In a pinned move, the pins are what the rest flow around, so only they have the role `locked`.
+spec fn with_pins(was: [Role], holds: [Hold]) -> [Role] {
+  range_list(0, was.size).map(at => {
+    if holds.get(at) is some(hold) and is_pin(hold) {
+      Role.locked
+    } else {
+      was.get(at) else Role.other
+    }
+  })
+}
+
+// Each of one list's pins is as far as it was from the end that it's pinned to.
+spec fn keeps_pins<T>(holds: [Hold], side: Side<T>) -> Bool {
+  side.new_place.size == holds.size and every at in 0..holds.size {
+    match side.new_place[at] {
+      :source(to) | :target(to) => match holds[at] {
+        :pinned_to_start => to == at
+        :pinned_to_end => side.items.size - to == holds.size - at
+        :unlocked | :loosely_locked => true
+      }
+    }
+  }
+}
+
+spec fn needed_index(holds: [Hold], new_size: Int, pin: Int) -> Int {
+  require 0 <= pin < holds.size
+
+  if holds[pin] == :pinned_to_end { pin + new_size - holds.size } else { pin }
+}
+
+// If the item is a pin, the index that it needs is in the new list, and is past those that the pins
+// before it need.
+spec fn has_room_for(holds: [Hold], new_size: Int, at: Int) -> Bool {
+  require 0 <= at < holds.size
+
+  needed = needed_index(holds, new_size, at)
+  not is_pin(holds[at])
+    or (0 <= needed < new_size and every earlier in 0..at {
+      not is_pin(holds[earlier]) or needed_index(holds, new_size, earlier) < needed
+    })
+}
+
+spec fn has_room(holds: [Hold], new_size: Int) -> Bool {
+  every at in 0..holds.size { has_room_for(holds, new_size, at) }
+}
+
+spec fn is_first_without_room(holds: [Hold], new_size: Int, pin: Int) -> Bool {
+  0 <= pin < holds.size
+    and not has_room_for(holds, new_size, pin)
+    and every at in 0..pin { has_room_for(holds, new_size, at) }
+}
+
+// This is the first pin that can't be kept if the source's size goes from `old_split` to `split`.
+spec fn is_to_blame(holds: [Hold], old_split: Int, split: Int, pin: Place) -> Bool {
+  0 <= old_split <= holds.size and match pin {
+    :source(at) => is_first_without_room(holds[..old_split], split, at)
+    :target(at) => has_room(holds[..old_split], split)
+      and is_first_without_room(holds[old_split..], holds.size - split, at)
+  }
 }

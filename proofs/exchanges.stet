@@ -1,20 +1,21 @@
 // Why two lists that are rearranged as one come apart in the right place.
 part of reorder
 
-// Apart from `other`, the layout has just one role on each side of the split.
+// Apart from `other` and `locked`, the layout has just one role on each side of the split.
 spec fn has_sides(was: [Role], split: Int, first: Role, second: Role) -> Bool {
   0 <= split <= was.size and every at in 0..was.size {
-    was[at] == :other or was[at] == if at < split { first } else { second }
+    was[at] is :other | :locked or was[at] == if at < split { first } else { second }
   }
 }
 
-// The layout has the selected items leave the source, the partners leave the target, and the others
+// The layout has the selected items leave the source, the partners leave the target, and the rest
 // stay. The source ends at `old_split` in `before`, and at `split` in `after`.
 spec fn crosses(before: [Role], old_split: Int, after: [Role], split: Int) -> Bool {
   roles.same_counts(before, after)
     and has_sides(before, old_split, :selected, :partner)
     and has_sides(after, split, :partner, :selected)
     and depth_at(before, old_split) == depth_at(after, split)
+    and before[..old_split].count_of(:locked) == after[..split].count_of(:locked)
 }
 
 proof fn only_selections_cross(
@@ -26,11 +27,11 @@ proof fn only_selections_cross(
 ) {
   require crosses(before, old_split, after, split), roles.is_matching(before, after, new_index)
   claim every at in 0..before.size {
-    ((at < old_split) == (new_index[at] < split)) == (before[at] == :other)
+    ((at < old_split) == (new_index[at] < split)) == (before[at] is :other | :locked)
   } by {
-    if before[at] == :other {
-      depth_tells_side(before, at, old_split)
-      depth_tells_side(after, new_index[at], split)
+    if before[at] is :other | :locked {
+      rank_tells_side(before, at, old_split)
+      rank_tells_side(after, new_index[at], split)
     }
   }
 }

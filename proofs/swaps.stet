@@ -76,14 +76,15 @@ proof fn every_item_has_a_place(was: [Role]) {
   }
 }
 
-proof fn trading_does_swap(before: [Role], free: [Role], after: [Role], new_index: [Int]) {
+proof fn trading_does_swap(
+  before: [Role],
+  slots: [Role],
+  free: [Role],
+  after: [Role],
+  new_index: [Int],
+) {
   require is_swap_layout(before, free), roles.is_matching(before, after, new_index)
-  require roles.same_locks(before, after)
-  require every at in 0..before.size {
-    before[at] == :locked or free.get(layout.free_index(before, at)) == after[at]
-  }
-
-  require every at in 0..=before.size { layout.has_free_counts(before, at, free, after) }
+  require layout.is_filled(slots, free, after)
   claim does_swap(before, new_index)
 
   every_item_has_a_place(before)
@@ -99,11 +100,11 @@ proof fn trading_does_swap(before: [Role], free: [Role], after: [Role], new_inde
     }
   } by {
     // Leave out the locks, and cut at the later place. One item lands on each side of the cut.
-    prove layout.has_free_counts(before, new_index[i], free, after)
-    prove layout.has_free_counts(before, new_index[j], free, after)
-    lands_beside_cut(before, free, i, layout.free_index(before, new_index[i]), earlier, later)
-    lands_beside_cut(before, free, j, layout.free_index(before, new_index[j]), later, later)
-    if new_index[j] <= new_index[i] { free_index_grows(before, new_index[j], new_index[i]) }
+    prove layout.has_free_counts(slots, new_index[i], free, after)
+    prove layout.has_free_counts(slots, new_index[j], free, after)
+    lands_beside_cut(before, free, i, layout.free_index(slots, new_index[i]), earlier, later)
+    lands_beside_cut(before, free, j, layout.free_index(slots, new_index[j]), later, later)
+    if new_index[j] <= new_index[i] { free_index_grows(slots, new_index[j], new_index[i]) }
   }
 }
 
@@ -153,5 +154,5 @@ proof fn trading_lists_does_swap(before: [Role], after: [Role], new_index: [Int]
   require before.size == after.size, not before.has(:locked), not after.has(:locked)
   claim does_swap(before, new_index)
 
-  trading_does_swap(before, after, after, new_index)
+  trading_does_swap(before, before, after, after, new_index)
 }
