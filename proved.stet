@@ -245,6 +245,14 @@ pub fn times_asked_by_transfer(
   max(asked_selected, asked_locked)
 }
 
+// How many items a test is asked about before the one at this place.
+spec fn turn_of(place: Place, source_size: Int) -> Int {
+  match place {
+    :source(at) => at
+    :target(at) => source_size + at
+  }
+}
+
 // An invariant can't name a parameter that's a Place, so these count the calls instead.
 pub fn times_asked_by_swap_between(
   source: [Int],
@@ -255,10 +263,7 @@ pub fn times_asked_by_swap_between(
 ) -> Int {
   claim result <= 1
 
-  spec turn = match watched {
-    :source(at) => at
-    :target(at) => source.size + at
-  }
+  spec turn = turn_of(watched, source.size)
 
   var selected_calls = 0, locked_calls = 0
   var asked_selected = 0, asked_locked = 0
@@ -281,4 +286,73 @@ pub fn times_asked_by_swap_between(
     },
   )
   max(asked_selected, asked_locked)
+}
+
+pub fn times_asked_by_transfer_pinned(
+  source: [Int],
+  selected: [Bool],
+  holds: Map<Place, Hold>,
+  target: [Int],
+  gap: Int,
+  watched: Place,
+) -> Int {
+  claim result <= 1
+
+  spec turn = turn_of(watched, source.size)
+
+  var hold_calls = 0
+  var asked_selected = 0, asked_hold = 0
+  _ = reorder.transfer_pinned(
+    source,
+    (at, _) => {
+      invariant asked_selected <= Int(turn < at)
+
+      asked_selected += Int(watched == :source(at))
+      says(selected, at)
+    },
+    (place, _) => {
+      invariant asked_hold <= Int(turn < hold_calls)
+
+      hold_calls += 1
+      asked_hold += Int(place == watched)
+      holds.get(place) else :unlocked
+    },
+    target,
+    gap,
+  )
+  max(asked_selected, asked_hold)
+}
+
+pub fn times_asked_by_swap_between_pinned(
+  source: [Int],
+  target: [Int],
+  selected: [Place],
+  holds: Map<Place, Hold>,
+  watched: Place,
+) -> Int {
+  claim result <= 1
+
+  spec turn = turn_of(watched, source.size)
+
+  var selected_calls = 0, hold_calls = 0
+  var asked_selected = 0, asked_hold = 0
+  _ = reorder.swap_between_pinned(
+    source,
+    target,
+    (place, _) => {
+      invariant asked_selected <= Int(turn < selected_calls)
+
+      selected_calls += 1
+      asked_selected += Int(place == watched)
+      selected.has(place)
+    },
+    (place, _) => {
+      invariant asked_hold <= Int(turn < hold_calls)
+
+      hold_calls += 1
+      asked_hold += Int(place == watched)
+      holds.get(place) else :unlocked
+    },
+  )
+  max(asked_selected, asked_hold)
 }

@@ -408,3 +408,25 @@ pub fn swap_between_pinned<T: Copy>(
   proof trading_does_swap(before, slots, free, after, joined_mapping(moved))
   :moved(moved)
 }
+
+// A move is blocked for a pin only when the pins can't be kept. If any result at all keeps them,
+// then no pin is to blame for lists of that result's sizes.
+pub proof fn no_pin_is_blamed_needlessly(
+  source: [Int],
+  target: [Int],
+  selected: [Bool],
+  holds: [Hold],
+  moved: Exchanged<Int>,
+  pin: Place,
+) {
+  require holds.size == source.size + target.size
+  require is_fair_exchange(
+    source,
+    target,
+    with_pins(joined_roles(selected, source.size), holds),
+    moved,
+  )
+  require keeps_pins(holds[..source.size], moved.source)
+  require keeps_pins(holds[source.size..], moved.target)
+  claim not is_to_blame(holds, source.size, moved.source.items.size, pin)
+}

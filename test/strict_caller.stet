@@ -1,6 +1,6 @@
-// A caller that must not panic can use all four functions, and can prove its own rules from their
+// A caller that must not panic can use all six functions, and can prove its own rules from their
 // claims. Its items are records that own memory and hold a float, where the other proofs use Ints.
-import reorder { Move }
+import reorder { Hold, Move }
 
 must not panic
 
@@ -57,6 +57,41 @@ fn after_trade(source: [Layer], target: [Layer]) -> (List<Layer>, List<Layer>) {
   if outcome is :moved(moved) { (moved.source.items, moved.target.items) } else { (source, target) }
 }
 
+fn hold_of(layer: Layer) -> Hold {
+  if layer.is_locked { :pinned_to_start } else { :unlocked }
+}
+
+spec fn keeps_pinned(layers: [Layer], new_layers: [Layer]) -> Bool {
+  every at in 0..layers.size {
+    not layers[at].is_locked or (at < new_layers.size and identical(new_layers[at], layers[at]))
+  }
+}
+
+fn after_pinned_transfer(source: [Layer], target: [Layer], gap: Int) -> (List<Layer>, List<Layer>) {
+  claim keeps_pinned(source, result.0) and keeps_pinned(target, result.1)
+
+  outcome = reorder.transfer_pinned(
+    source,
+    (_, layer) => layer.is_selected,
+    (_, layer) => hold_of(layer),
+    target,
+    gap,
+  )
+  if outcome is :moved(moved) { (moved.source.items, moved.target.items) } else { (source, target) }
+}
+
+fn after_pinned_trade(source: [Layer], target: [Layer]) -> (List<Layer>, List<Layer>) {
+  claim keeps_pinned(source, result.0) and keeps_pinned(target, result.1)
+
+  outcome = reorder.swap_between_pinned(
+    source,
+    target,
+    (_, layer) => layer.is_selected,
+    (_, layer) => hold_of(layer),
+  )
+  if outcome is :moved(moved) { (moved.source.items, moved.target.items) } else { (source, target) }
+}
+
 fn starts_with_bird(layers: [Layer]) -> Bool {
   layers.first() is some(layer) and layer.name == "bird"
 }
@@ -73,5 +108,7 @@ fn main() -> u8 {
     and starts_with_bird(after_swap(poster, 0))
     and starts_with_bird(after_transfer(poster, flyer, 0).1)
     and starts_with_bird(after_trade(poster, flyer).1)
+    and starts_with_bird(after_pinned_transfer(poster, flyer, 0).1)
+    and starts_with_bird(after_pinned_trade(poster, flyer).1)
   if all_moved { 0 } else { 1 }
 }
