@@ -19,7 +19,7 @@ None.
 - In a swap, two selections trade places, first with first, second with second, and so on. Each of the two keeps its own order.
 - Gathering closes the selection up behind its first item. A drop gathers it at any other place.
 - One list that's passed as both source and target counts as two, and README.md has to warn of it. Transferring the `A` of `Abc` to its own end gives `bc` and `AbcA`.
-- In a pinned move, the unpinned items get the lists and the order that the plain move would give if the pins weren't there, and fill the indexes that the pins leave free. With nothing pinned, the answer is the plain move's.
+- In a pinned move, the unpinned items get the lists and the order that `transfer` or `swap_between` would give if the pins weren't there, and fill the indexes that the pins leave free. With nothing pinned, the answers are the same as theirs.
 - A pin can't be kept if the index that it needs is outside its new list, or isn't greater than the one that the pin before it needs. The first such pin blocks the whole move, with the source's before the target's. Every other reason comes before this one.
 - The pinned moves have a type of their own for why they're blocked, so a caller's `match` on the other calls' reasons needs no arm for pins.
 - If only part of a selection can be nudged, that part moves, and the outcome is `:moved`.

@@ -64,7 +64,69 @@ Both give the new `items`, the selected items' new indexes as `selection`, and `
 
 The tests of `swap_between` are given a place, `:source(i)` or `:target(i)`, instead of an index. Both calls give a `source` and a `target`, each with its new `items`, its `selection` and `new_place`, where that list's old item `i` is now at `new_place[i]`.
 
-Locked items never leave their list, but their indexes shift as it closes up or makes room. Pass two different lists: to drop a selection into its own list, use `move`.
+Locked items never leave their list, but their indexes shift as it closes up or makes room. To keep them in place, pin them.
+
+Pass two different lists. One list that's passed twice counts as two, so keeping either result would lose or copy items. To drop a selection into its own list, use `move`.
+
+## Pinned items
+
+`transfer_pinned(source, is_selected, hold_of, target, gap)` and `swap_between_pinned(source, target, is_selected, hold_of)` are the same two moves with `hold_of` instead of `is_locked`. It's asked about the items of both lists. It's given a place and the item, and returns a `Hold`:
+
+| Hold | The item | In the pictures below |
+|-|-|-|
+| `:unlocked` | May be selected and moved | Letters |
+| `:loosely_locked` | Stays in its list, but may shift | `*` `+` |
+| `:pinned_to_start` | Keeps its index | Digits |
+| `:pinned_to_end` | Keeps the number of items that come after it | `$` `%` |
+
+The last three all count as locked, so selecting such an item blocks the move.
+
+```stet
+import you/reorder { Hold }
+
+data Track { name: Text, hold: Hold = :unlocked }
+
+fn names(tracks: [Track]) -> Text { tracks.map(track => track.name).join(" ") }
+
+fn main() {
+  morning: List<Track> = [
+    Track { name: "reel" },
+    Track { name: "ad", hold: :pinned_to_start },
+    Track { name: "waltz" },
+    Track { name: "polka" },
+  ]
+  evening: List<Track> = [
+    Track { name: "intro", hold: :pinned_to_start },
+    Track { name: "tango" },
+    Track { name: "outro", hold: :pinned_to_end },
+  ]
+
+  // Sends the first track to the very end of the other playlist.
+  match reorder.transfer_pinned(morning, (at, _) => at == 0, (_, track) => track.hold, evening, 3) {
+    :moved(moved) => {
+      Console.print(names(moved.source.items))  // waltz ad polka
+      Console.print(names(moved.target.items))  // intro tango reel outro
+      Console.print("{moved.target.selection}")  // [2]
+    }
+    :unchanged(why) => Console.print("nothing to do: {why.name}")
+    :blocked(:no_room_for_pin(place)) => Console.print("no room for the pin at {place}")
+    :blocked(why) => Console.print("blocked: {why.name}")
+  }
+}
+```
+
+The items that aren't pinned end up in the lists and the order that `transfer` or `swap_between` would give if the pins weren't there, and fill the indexes that the pins leave free. The gap is counted as the user sees the target, pins included, and the selection lands between the unpinned items on each side of it. With nothing pinned, the answers are the same as theirs.
+
+| Move | Source and target | They become |
+|-|-|-|
+| Transfer to gap 1 | `aB1cDe` and `x2yz` | `ac1e` and `x2BDyz` |
+| Transfer to gap 0 | `1aBc$` and `2x%` | `1ac$` and `2Bx%` |
+| Transfer to gap 0 | `A*1bc` and `+2x` | `*b1c` and `A2+x` |
+| Swap | `A1bc$` and `X2YZw%` | `X1YZbc$` and `A2w%` |
+
+A list that shrinks or grows may have no room for its pins. A pin can't be kept if the index that it needs is outside the new list, as when `AB` leaves `AB1c`, or isn't greater than the index that the pin before it needs, as when `A` leaves `A1$`. The whole move is then blocked with `:no_room_for_pin(place)`, where `place` has that pin's list and old index. It's the first such pin, looking at the source before the target.
+
+Both calls return an `Outcome<Exchanged<T>, PinnedBlocked>`. The other four calls' reasons are a `Blocked`, which has no case for pins.
 
 ## When nothing moves
 
@@ -77,22 +139,24 @@ Locked items never leave their list, but their indexes shift as it closes up or 
 | `:blocked(:no_such_gap)` | The gap isn't in the list |
 | `:blocked(:nothing_to_swap_with)` | Only one side of a swap has any items |
 | `:blocked(:selections_overlap)` | An item is both selected and a partner |
+| `:blocked(:no_room_for_pin(place))` | A pinned move can't keep the pin that's at `place` |
 
-If several reasons hold, `:no_such_gap` comes first, then `:selected_item_is_locked`, and then the one that's left.
+If several reasons hold, `:no_such_gap` comes first, then `:selected_item_is_locked`, and then any other, with `:no_room_for_pin` last.
 
 ## What's proved
 
 For lists of any size, with any selection and any locks:
 
 - No item is lost or copied, and each is where the mapping says.
-- The selected items keep their order, and so do the others. In a swap, each side keeps its own order. Within a list, "the others" leaves out the locked items, since items flow past those.
+- The selected items keep their order, and so do the others. In a swap, each side keeps its own order. Within a list, "the others" leaves out the locked items, since items flow past those. In a pinned move, it leaves out the pins.
 - Within a list, a locked item keeps its index. Between lists, the selected items change lists, and no other item does.
+- After a pinned move, each pin is in its own list, as far as before from the end that it's pinned to, and the pins keep their order. A move is blocked for a pin only if no lists of the new sizes could keep all the pins, and the pin that's named is the first that can't be kept.
 - The new selection is just the items that were selected.
-- A nudge, a move to an end, a gather, a drop, a transfer and both swaps put the selection where this page says, even if a swap's sides differ in size.
+- A nudge, a move to an end, a gather, a drop, a transfer and both swaps put the selection where this page says, with or without pins, and even if a swap's sides differ in size.
 - `:moved` means that some item has a new position. Any other outcome means that its reason holds. A move that would leave every item where it is gives `:locks_in_the_way` if something would move with no item locked, and `:already_there` if not.
 - If several reasons hold, the one that's given is the one that this page says.
 - Each of your tests is asked about an item at most once, and is only ever given an item with its own position.
-- Every call returns if your tests do, and doesn't panic unless they do or memory runs out. Code that says `must not panic` can call all four functions.
+- Every call returns if your tests do, and doesn't panic unless they do or memory runs out. Code that says `must not panic` can call all six functions.
 
 The claims are in reorder.stet, and rules.stet defines their terms. Those about panics and how often a test is asked are in proved.stet.
 
@@ -106,6 +170,8 @@ No rule is left to a check at run time. `stet add` mentions unproved guards beca
 
 ## What's only tested
 
-That tests with side effects get the same results as pure ones. This is checked for all four functions, on every short list and on longer random ones. All four are also compared with a plain model in the same way.
+That tests with side effects get the same results as pure ones. This is checked for all six functions, on every short list and on longer random ones. All six are also compared with a plain model in the same way, and a pinned move with nothing pinned is compared with `transfer` or `swap_between`.
+
+That the two programs on this page print what their comments say. test/readme.sh runs them.
 
 That a call takes time in proportion to the lists' size, plus the cost of your tests. test/large.stet runs every kind of move on a million Ints, and fails if one takes over 4 s. The slowest took under 100 ms. The new lists hold copies of the items, so wrap large ones in `Frozen`.
