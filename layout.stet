@@ -160,19 +160,14 @@ pub fn around_locks(roles: [Role], free: [Role]) -> List<Role> {
       == if role == :locked { roles.count_of(role) } else { free.count_of(role) }
   }
 
-  proof counts_add_up(roles)
-  proof counts_add_up(free)
   var layout = List<Role>(), used = 0
   layout.reserve(roles.size)
   for at, role in roles {
     invariant used == free_index(roles, at)
       and used <= free.size
       and same_locks(roles[..at], layout)
-    invariant layout.count_of(:locked) == roles[..at].count_of(:locked)
-    invariant every each: Role {
-      each == :locked or layout.count_of(each) == free[..used].count_of(each)
-    }
 
+    // Apart from its locks, the layout so far is the start of `free`.
     invariant every i in 0..=at { has_free_counts(roles, i, free, layout) }
 
     proof free_index_steps(roles, at)

@@ -49,7 +49,6 @@ fn traded_between(before: [Role], old_split: Int, selected: Int, partners: Int) 
   claim if selected == partners { layout.is_flipped(before, result) }
 
   (ours, theirs) = (before[..old_split], before[old_split..])
-  prove before == ours + theirs
   prove ours.count_of(:partner) == 0 and ours.count_of(:locked) == 0
   prove theirs.count_of(:selected) == 0 and theirs.count_of(:locked) == 0
   prove ours.count_of(:selected) == selected and theirs.count_of(:partner) == partners
@@ -62,6 +61,8 @@ fn traded_between(before: [Role], old_split: Int, selected: Int, partners: Int) 
   prove new_ours.size == old_split - selected + partners
   prove every role in new_ours { role is :other | :partner }
   prove every role in new_theirs { role is :other | :selected }
+
+  // An even swap flips each list's part, so it flips the whole.
   prove if selected == partners { layout.is_flipped(ours, new_ours) }
   prove if selected == partners { layout.is_flipped(theirs, new_theirs) }
   proof trades_join(ours, theirs, selected, partners, new_ours, new_theirs)
@@ -85,7 +86,6 @@ fn transferred_around(before: [Role], old_split: Int, slots: [Role], gap: Int) -
     and free.count_of(:locked) == 0
   proof roles.counts_add_up(before)
   after = layout.around_locks(slots, free)
-  prove roles.same_counts(before, after)
   proof block_crosses(before, old_split, slots, free, after, split, depth)
   proof block_has_one_depth(slots, free, after, depth, depth + before.count_of(:selected))
   after

@@ -44,24 +44,9 @@ proof fn slots_join(holds: [Hold], old_split: Int, ours: [Role], theirs: [Role])
   require has_slots(holds[..old_split], ours), has_slots(holds[old_split..], theirs)
   claim has_joined_slots(holds, old_split, ours + theirs, ours.size)
 
-  prove holds == holds[..old_split] + holds[old_split..]
-  prove (ours + theirs)[..ours.size] == ours
   prove every at in 0..holds.size {
     if is_pin(holds[at]) {
       is_slot(holds, at, ours + theirs, joined_needed_index(holds, old_split, ours.size, at))
-    }
-  } by {
-    to = joined_needed_index(holds, old_split, ours.size, at)
-    if at < old_split {
-      prove holds[..old_split][at] == holds[at]
-      prove is_slot(holds[..old_split], at, ours, to)
-      prove (ours + theirs)[..to] == ours[..to]
-      prove holds[..old_split][..at] == holds[..at]
-    } else {
-      prove holds[old_split..][at - old_split] == holds[at]
-      prove is_slot(holds[old_split..], at - old_split, theirs, to - ours.size)
-      prove (ours + theirs)[..to] == ours + theirs[..to - ours.size]
-      prove holds[..at] == holds[..old_split] + holds[old_split..][..at - old_split]
     }
   }
 }
@@ -77,6 +62,7 @@ proof fn locks_count_pins(before: [Role], holds: [Hold]) {
   claim before.count_of(:locked) == pin_count(holds)
 }
 
+// A matching gives the nth pin the nth lock, and that is its slot.
 proof fn pins_reach_slots(
   before: [Role],
   holds: [Hold],
@@ -127,7 +113,6 @@ proof fn sides_have_counts(before: [Role], old_split: Int) {
   claim before[..old_split].count_of(:partner) == 0
   claim before.count_of(:partner) <= before.size - old_split
 
-  prove before == before[..old_split] + before[old_split..]
   prove before[..old_split].count_of(:partner) == 0 and before[old_split..].count_of(:selected) == 0
 
   roles.counts_add_up(before[..old_split])
@@ -137,15 +122,9 @@ proof fn counts_tell_sides(after: [Role], split: Int) {
   require 0 <= split <= after.size, after[..split].count_of(:selected) == 0
   require after[..split].count_of(:partner) == after.count_of(:partner)
   claim has_sides(after, split, :partner, :selected)
-
-  prove every at in 0..after.size {
-    after[at] != if at < split { Role.selected } else { Role.partner }
-  } by {
-    rank_tells_side(after, at, split)
-    rank_tells_side(after, at, after.size)
-  }
 }
 
+// In a swap, the source's part of the traded layout just fills the source's free positions.
 proof fn trading_crosses(
   before: [Role],
   old_split: Int,
@@ -181,6 +160,7 @@ proof fn block_has_counts(free: [Role], from: Int, to: Int, at: Int) {
   if at > 0 { block_has_counts(free, from, to, at - 1) }
 }
 
+// In a transfer, the source's free positions are used up before the selected items begin.
 proof fn block_crosses(
   before: [Role],
   old_split: Int,
@@ -204,12 +184,12 @@ proof fn block_crosses(
   counts_tell_sides(after, split)
 }
 
+// Pins may split a block, but no `other` item comes between its selected items.
 proof fn block_has_one_depth(slots: [Role], free: [Role], after: [Role], from: Int, to: Int) {
   require layout.is_block(free, from, to), 0 <= from <= to, layout.is_filled(slots, free, after)
   claim every at in 0..after.size {
     if after[at] == :selected { depth_at(after, at) == from }
   } by {
-    prove layout.has_free_counts(slots, at, free, after)
     block_has_counts(free, from, to, layout.free_index(slots, at))
   }
 }
