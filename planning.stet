@@ -23,7 +23,21 @@ fn depths_after(before: [Role], depths: [Int], wanted: Move) -> List<Int> {
     :to_end => List.filled(depths.size, deepest)
     :drop(gap) => List.filled(depths.size, count(before[..gap], :other))
     :gather => List.filled(depths.size, depths[0])
+    :to_index(index) => List.filled(depths.size, min(unlocked_before(before, index), deepest))
   }
+}
+
+// How many other items it takes to fill the list up to this index, which may be past the end.
+fn unlocked_before(before: [Role], index: Int) -> Int {
+  proved require index >= 0
+
+  above = before[..min(index, before.size)]
+  above.size - count(above, :locked)
+}
+
+// A selection that has no room at the index goes to the end, so a lock there isn't in its way.
+fn would_start_on_lock(before: [Role], index: Int) -> Bool {
+  before.get(index) == :locked and unlocked_before(before, index) <= count(before, :other)
 }
 
 // The layout after a transfer, for two lists that are joined at `old_split`.

@@ -32,6 +32,10 @@ pub type Move =
   | drop(Int)
   // Closes the selection up behind its first item.
   | gather
+  // Closes the selection up so that it starts at this index of the new list. If there are too few
+  // unlocked indexes from there on, it's a move to the end. Otherwise a locked item at that index
+  // blocks it.
+  | to_index(Int)
 
 // Only `moved` has new lists. Otherwise the ones that were passed in are still right.
 pub type Outcome<Lists, Why = Blocked> = moved(Lists) | unchanged(Unchanged) | blocked(Why)
@@ -121,9 +125,13 @@ pub fn move<T: Copy>(
   }
 
   if wanted is :drop(gap) and not (0 <= gap <= items.size) { return :blocked(:no_such_gap) }
+  if wanted is :to_index(index) and index < 0 { return :blocked(:no_such_gap) }
   before = read_roles(answers(items, is_selected), answers(items, is_locked))
     else return :blocked(:selected_item_is_locked)
   if not before.has(:selected) { return :unchanged(:nothing_selected) }
+  if wanted is :to_index(index) and would_start_on_lock(before, index) {
+    return :blocked(:locks_in_the_way)
+  }
 
   after = layout_after(before, wanted)
   if after != before {

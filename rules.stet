@@ -73,8 +73,15 @@ spec fn belongs_before(was: [Role], wanted: Move, other: Int, selected: Int) -> 
     :to_end => true
     :drop(gap) => other < gap
     :gather => not any at in 0..other { was.get(at) == :selected }
+    // The others fill the unlocked indexes before this one, for as long as they last.
+    :to_index(index) => up_to(was, other).count_of(:other) < unlocked_count(up_to(was, index))
   }
 }
+
+// The roles at the indexes that are less than `end`.
+spec fn up_to(was: [Role], end: Int) -> [Role] { was[..end.clamp(0, was.size)] }
+
+spec fn unlocked_count(was: [Role]) -> Int { was.size - was.count_of(:locked) }
 
 spec fn does_move(was: [Role], wanted: Move, new_index: [Int]) -> Bool {
   new_index.size == was.size and every selected in 0..was.size {

@@ -8,7 +8,11 @@ spec fn depth_at(was: [Role], at: Int) -> Int {
 }
 
 spec fn has_gap(size: Int, wanted: Move) -> Bool {
-  if wanted is :drop(gap) { 0 <= gap <= size } else { true }
+  match wanted {
+    :drop(gap) => 0 <= gap <= size
+    :to_index(index) => index >= 0
+    else => true
+  }
 }
 
 // The depth that a move gives to a selected item that has this one.
@@ -22,6 +26,7 @@ spec fn depth_after(was: [Role], wanted: Move, depth: Int) -> Int {
     :to_end => was.count_of(:other)
     :drop(gap) => depth_at(was, gap)
     :gather => depth_at(was, was.find_where(role => role == :selected) else 0)
+    :to_index(index) => min(unlocked_count(up_to(was, index)), was.count_of(:other))
   }
 }
 

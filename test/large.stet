@@ -157,7 +157,17 @@ fn run_pinned_moves(items: [Int]) {
 
 fn main() {
   items = List.filled_by(size, at => at)
-  moves: List<Move> = [:nudge_up, :nudge_down, :to_start, :to_end, :drop(size / 2), :gather]
+  middle = items[..size / 2].find_last_where(n => not is_locked(n)) else panic("all are locked")
+  moves: List<Move> = [
+    :nudge_up,
+    :nudge_down,
+    :to_start,
+    :to_end,
+    :drop(size / 2),
+    :gather,
+    :to_index(middle),
+    :to_index(size),
+  ]
   for wanted in moves {
     moved = timed(
       "{wanted}",

@@ -35,7 +35,9 @@ pub fn lists_of<K: Plain>(kinds: [K], longest: Int) -> List<List<K>> {
 // Includes a bad gap at each end.
 pub fn all_moves(size: Int) -> List<Move> {
   fixed: List<Move> = [:nudge_up, :nudge_down, :to_start, :to_end, :gather]
-  fixed + List.filled_by(size + 3, at => Move.drop(at - 1))
+  fixed
+    + List.filled_by(size + 3, at => Move.drop(at - 1))
+    + List.filled_by(size + 3, at => Move.to_index(at - 1))
 }
 
 // What a pinned move's tests say of an item.

@@ -34,6 +34,11 @@ fn moved_freely(items: [Item], wanted: Move) -> List<Item> {
     :to_end => unselected(items) + selected(items)
     :drop(gap) => dropped(items, gap)
     :gather => dropped(items, selection_in(items)[0])
+    :to_index(index) => {
+      rest = unselected(items)
+      above = rest.first_items(index)
+      above + selected(items) + rest[above.size..]
+    }
   }
 }
 
@@ -57,12 +62,20 @@ fn reordered(items: [Item], moved: [Item]) -> Reordered<Item> {
 
 fn model_move(items: [Item], wanted: Move) -> Outcome<Reordered<Item>> {
   if wanted is :drop(gap) and (gap < 0 or gap > items.size) { return :blocked(:no_such_gap) }
+  if wanted is :to_index(index) and index < 0 { return :blocked(:no_such_gap) }
   if selected(items).any(item => item.is_locked) { return :blocked(:selected_item_is_locked) }
   if selected(items).is_empty() { return :unchanged(:nothing_selected) }
+
+  if wanted is :to_index(index) {
+    room = items[min(index, items.size)..].count(item => not item.is_locked)
+    if room < selected(items).size { return model_move(items, :to_end) }
+    if items[index].is_locked { return :blocked(:locks_in_the_way) }
+  }
 
   free = items.filter(item => not item.is_locked)
   among_free: Move = match wanted {
     :drop(gap) => :drop(items[..gap].count(item => not item.is_locked))
+    :to_index(index) => :to_index(items[..index].count(item => not item.is_locked))
     else => wanted
   }
 
