@@ -97,6 +97,8 @@ fn main() {
   Console.print("gather     {poster.apply(:gather)}")
   Console.print("to start   {poster.apply(:to_start)}")
   Console.print("drop at 6  {poster.apply(:drop(6))}")
+  Console.print("to index 2 {poster.apply(:to_index(2))}")
+  Console.print("to index 3 {poster.apply(:to_index(3))}")
   Console.print("to end     {poster.apply(:to_end)}")
   Console.print("nudge down {poster.apply(:nudge_down)}")
   Console.print("transfer   {poster.send_to(edit flyer)}")

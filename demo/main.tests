@@ -10,6 +10,8 @@ test "the selection and the cursor follow their layers" {
     "gather     (frame) [bird] [cloud] (grid) title >tree sky",
     "to start   blocked: locks_in_the_way",
     "drop at 6  (frame) title >tree (grid) [bird] [cloud] sky",
+    "to index 2 (frame) title [bird] (grid) [cloud] >tree sky",
+    "to index 3 blocked: locks_in_the_way",
     "to end     (frame) title >tree (grid) sky [bird] [cloud]",
     "nudge down nothing to do: already_there",
     "transfer   (frame) title >tree (grid) sky  |  (logo) [bird] [cloud] >photo (paper)",
