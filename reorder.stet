@@ -104,7 +104,13 @@ pub fn move<T: Copy>(
 ) -> Outcome<Reordered<T>> {
   spec was = roles_by(answers(items, is_selected), answers(items, is_locked))
   spec if_unlocked = roles_by(answers(items, is_selected), items.map(_ => false))
-  spec bad_gap = wanted is :drop(gap) and (gap < 0 or gap > items.size)
+  spec bad_gap = match wanted {
+    :drop(gap) => gap < 0 or gap > items.size
+    :to_index(index) => index < 0
+    else => false
+  }
+
+  spec on_lock = wanted is :to_index(index) and was.get(index) == :locked and fits_at(was, index)
   spec bad_selection = overlap(answers(items, is_selected), answers(items, is_locked))
 
   claim match result {
@@ -112,13 +118,14 @@ pub fn move<T: Copy>(
       and not bad_selection
       and is_faithful(items, was, moved)
       and does_move(was, wanted, moved.new_index)
+      and if wanted is :to_index(index) { lands_at(was, index, moved) }
     :blocked(:no_such_gap) => bad_gap
     :blocked(:selected_item_is_locked) => not bad_gap and bad_selection
     :unchanged(:nothing_selected) => not bad_gap and not bad_selection and not was.has(:selected)
     :unchanged(:already_there) | :blocked(:locks_in_the_way) => not bad_gap
       and not bad_selection
       and was.has(:selected)
-      and changes_nothing(was, wanted)
+      and (if on_lock { result is :blocked(_) } else { changes_nothing(was, wanted) })
       // The locks are blamed just if something would move without them.
       and (result is :blocked(_)) != changes_nothing(if_unlocked, wanted)
     else => false
@@ -129,7 +136,10 @@ pub fn move<T: Copy>(
   before = read_roles(answers(items, is_selected), answers(items, is_locked))
     else return :blocked(:selected_item_is_locked)
   if not before.has(:selected) { return :unchanged(:nothing_selected) }
+
+  proof if wanted is :to_index(index) { room_tells_depth(before, index) }
   if wanted is :to_index(index) and would_start_on_lock(before, index) {
+    proof lock_is_to_blame(before, if_unlocked, index)
     return :blocked(:locks_in_the_way)
   }
 
@@ -139,6 +149,10 @@ pub fn move<T: Copy>(
 
     // Having the right depths puts each selected item on the right side of each other one.
     proof new_depths_do_move(before, wanted, after, moved.new_index)
+    proof if wanted is :to_index(index) and fits_at(before, index) {
+      new_depths_start_at(before, index, after, match_up(after, before), moved.selection)
+    }
+
     return :moved(moved)
   }
 

@@ -5,6 +5,7 @@ fn rearrange<T: Copy>(items: [T], before: [Role], after: [Role]) -> Reordered<T>
   proved require before.size == items.size and before != after
   proved require roles.same_counts(before, after) and roles.same_locks(before, after)
   claim is_faithful(items, before, result) and roles.is_matching(before, after, result.new_index)
+  claim roles.lists_positions(after, :selected, result.selection)
 
   old_index = match_up(after, before)
   new_index = match_up(before, after)

@@ -93,6 +93,20 @@ spec fn does_move(was: [Role], wanted: Move, new_index: [Int]) -> Bool {
   }
 }
 
+// From this index to the end, there's an unlocked index for each selected item.
+spec fn fits_at(was: [Role], index: Int) -> Bool {
+  0 <= index <= was.size and unlocked_count(was[index..]) >= was.count_of(:selected)
+}
+
+// The first selected item is at exactly this index, or the selection had no room and is at the end.
+spec fn lands_at<T>(was: [Role], index: Int, moved: Reordered<T>) -> Bool {
+  if fits_at(was, index) {
+    moved.selection.first() == index
+  } else {
+    does_move(was, :to_end, moved.new_index)
+  }
+}
+
 // Leaving every item where it is gives what was asked for.
 spec fn changes_nothing(was: [Role], wanted: Move) -> Bool {
   does_move(was, wanted, range_list(0, was.size))

@@ -102,3 +102,63 @@ proof fn same_layout_changes_nothing(
     ascending_stays_put(new_index)
   }
 }
+
+// A selection has room at an index just if there are enough others to fill the list up to it.
+proof fn room_tells_depth(was: [Role], index: Int) {
+  require index >= 0, was.has(:selected), not was.has(:partner)
+  claim fits_at(was, index) == (unlocked_count(up_to(was, index)) <= was.count_of(:other))
+
+  roles.counts_add_up(was)
+}
+
+proof fn unlocked_count_grows(was: [Role], from: Int, to: Int) {
+  require 0 <= from < to <= was.size, was[from] != :locked
+  claim unlocked_count(was[..from]) < unlocked_count(was[..to])
+}
+
+// The unlocked indexes before this one all go to others, and this one goes to a selected item.
+proof fn new_depths_start_at(
+  before: [Role],
+  index: Int,
+  after: [Role],
+  old_index: [Int],
+  selection: [Int],
+) {
+  require before.has(:selected), not before.has(:partner)
+  require fits_at(before, index), before.get(index) != :locked
+  require roles.same_counts(before, after), roles.same_locks(before, after)
+  require has_new_depths(before, :to_index(index), after),
+    roles.is_matching(after, before, old_index)
+  require roles.lists_positions(after, :selected, selection)
+  claim selection.first() == index
+
+  room_tells_depth(before, index)
+  first = after.find_where(role => role == :selected) else 0
+  prove after[first] == :selected and after[..first].count_of(:selected) == 0
+  prove roles.is_match(before, old_index[first], after, first)
+  prove depth_at(after, first) == unlocked_count(before[..index])
+  prove after[..first].count_of(:partner) == 0
+  prove every i in 0..=before.size {
+    before[..i].count_of(:locked) == after[..i].count_of(:locked)
+  }
+
+  roles.counts_add_up(after[..first])
+  prove unlocked_count(before[..first]) == unlocked_count(before[..index])
+  if first != index {
+    unlocked_count_grows(before, min(first, index), max(first, index))
+  }
+}
+
+// With nothing locked, the selection would take the lock's index, so something would move.
+proof fn lock_is_to_blame(was: [Role], unlocked: [Role], index: Int) {
+  require was.has(:selected), not was.has(:partner), was.get(index) == :locked, fits_at(was, index)
+  require unlocked == was.map(role => if role == :locked { Role.other } else { role })
+  claim not changes_nothing(unlocked, :to_index(index))
+
+  first = unlocked.find_where(role => role == :selected) else 0
+  prove unlocked[first] == :selected and unlocked[index] == :other
+  prove unlocked[..index].count_of(:partner) == 0
+  roles.counts_add_up(unlocked[..index])
+  prove (unlocked[..index].count_of(:selected) > 0) == (first < index)
+  prove belongs_before(unlocked, :to_index(index), index, first) == (first < index)
+}
