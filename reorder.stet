@@ -131,6 +131,11 @@ pub fn move<T: Copy>(
     else => false
   }
 
+  // A move to an index leaves the selection settled there, and doesn't move one that is.
+  claim if wanted is :to_index(index) and result is :moved(moved) {
+    not is_settled(was, index) and is_settled(reselected(was, moved.selection), index)
+  }
+
   if wanted is :drop(gap) and not (0 <= gap <= items.size) { return :blocked(:no_such_gap) }
   if wanted is :to_index(index) and index < 0 { return :blocked(:no_such_gap) }
   before = read_roles(answers(items, is_selected), answers(items, is_locked))
@@ -149,6 +154,11 @@ pub fn move<T: Copy>(
 
     // Having the right depths puts each selected item on the right side of each other one.
     proof new_depths_do_move(before, wanted, after, moved.new_index)
+    proof if wanted is :to_index(index) {
+      new_depths_settle(before, index, after, match_up(after, before))
+      prove reselected(before, moved.selection) == after
+    }
+
     proof if wanted is :to_index(index) and fits_at(before, index) {
       new_depths_start_at(before, index, after, match_up(after, before), moved.selection)
     }
@@ -429,6 +439,42 @@ pub fn swap_between_pinned<T: Copy>(
   proof pins_reach_slots(before, holds, source.size, slots, after, split, joined_mapping(moved))
   proof trading_does_swap(before, slots, free, after, joined_mapping(moved))
   :moved(moved)
+}
+
+// Asking for the same index again straight afterward changes nothing. If the first call doesn't
+// move anything, the second would be the very same call.
+pub proof fn asking_again_changes_nothing(
+  items: [Int],
+  selected: [Bool],
+  locked: [Bool],
+  index: Int,
+) {
+  spec first = move(
+    items,
+    (at, _) => selected.get(at) == true,
+    (at, _) => locked.get(at) == true,
+    :to_index(index),
+  )
+
+  claim if first is :moved(moved) {
+    move(
+      moved.items,
+      (at, _) => moved.selection.has(at),
+      (at, _) => locked.get(at) == true,
+      :to_index(index),
+    ) is not :moved(_)
+  }
+
+  if first is :moved(moved) {
+    was = roles_by(
+      answers(items, (at, _) => selected.get(at) == true),
+      answers(items, (at, _) => locked.get(at) == true),
+    )
+    prove reselected(was, moved.selection) == roles_by(
+      answers(moved.items, (at, _) => moved.selection.has(at)),
+      answers(moved.items, (at, _) => locked.get(at) == true),
+    )
+  }
 }
 
 // A move is blocked for a pin only when the pins can't be kept. If any result at all keeps them,

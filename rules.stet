@@ -107,6 +107,20 @@ spec fn lands_at<T>(was: [Role], index: Int, moved: Reordered<T>) -> Bool {
   }
 }
 
+// Each selected item has as many others before it as a move to this index would put there.
+spec fn is_settled(was: [Role], index: Int) -> Bool {
+  every at in 0..was.size {
+    if was[at] == :selected {
+      was[..at].count_of(:other) == min(unlocked_count(up_to(was, index)), was.count_of(:other))
+    }
+  }
+}
+
+// The roles that the next call finds, given the same locks and the new selection.
+spec fn reselected(was: [Role], selection: [Int]) -> [Role] {
+  roles_by(range_list(0, was.size).map(at => selection.has(at)), was.map(role => role == :locked))
+}
+
 // Leaving every item where it is gives what was asked for.
 spec fn changes_nothing(was: [Role], wanted: Move) -> Bool {
   does_move(was, wanted, range_list(0, was.size))

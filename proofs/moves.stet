@@ -162,3 +162,59 @@ proof fn lock_is_to_blame(was: [Role], unlocked: [Role], index: Int) {
   prove (unlocked[..index].count_of(:selected) > 0) == (first < index)
   prove belongs_before(unlocked, :to_index(index), index, first) == (first < index)
 }
+
+// With the same roles and locks, only one layout is settled at an index. The first position where
+// two differed would be a selected item's in one, and the other would have that item too deep.
+proof fn settled_layouts_agree(a: [Role], b: [Role], index: Int, end: Int) {
+  require roles.same_counts(a, b), roles.same_locks(a, b), not a.has(:partner)
+  require is_settled(a, index), is_settled(b, index), 0 <= end <= a.size
+  claim a[..end] == b[..end]
+
+  if end > 0 {
+    at = end - 1
+    settled_layouts_agree(a, b, index, at)
+    prove not b.has(:partner)
+    roles.counts_grow(a, :selected, at, a.size)
+    roles.counts_grow(b, :selected, at, b.size)
+    if a[at] == :other { no_selected_past_its_depth(a, index, at) }
+    if b[at] == :other { no_selected_past_its_depth(b, index, at) }
+    prove unlocked_count(up_to(a, index)) == unlocked_count(up_to(b, index))
+    prove a[at] == b[at]
+  }
+}
+
+// An other item that's as deep as a settled selection comes after all of it.
+proof fn no_selected_past_its_depth(was: [Role], index: Int, other: Int) {
+  require is_settled(was, index), 0 <= other < was.size, was[other] == :other
+  claim if depth_at(was, other) == min(unlocked_count(up_to(was, index)), was.count_of(:other)) {
+    was[..other].count_of(:selected) == was.count_of(:selected)
+  } by {
+    prove every at in other..was.size { was[at] != :selected } by {
+      depth_tells_side(was, other, at)
+    }
+  }
+}
+
+// A move to an index gives the settled layout, so it changes nothing if it starts from that one.
+proof fn new_depths_settle(before: [Role], index: Int, after: [Role], old_index: [Int]) {
+  require roles.same_counts(before, after),
+    roles.same_locks(before, after),
+    not before.has(:partner)
+  require has_new_depths(before, :to_index(index), after),
+    roles.is_matching(after, before, old_index)
+  claim is_settled(after, index)
+  claim if is_settled(before, index) { after == before }
+
+  prove unlocked_count(up_to(before, index)) == unlocked_count(up_to(after, index))
+  prove every at in 0..after.size {
+    if after[at] == :selected {
+      depth_at(after, at) == depth_after(before, :to_index(index), 0)
+    }
+  } by {
+    prove roles.is_match(before, old_index[at], after, at)
+  }
+
+  prove is_settled(after, index)
+
+  if is_settled(before, index) { settled_layouts_agree(before, after, index, before.size) }
+}
