@@ -48,8 +48,11 @@ In these pictures, capitals are selected and digits are locked. A locked item ke
 | `:to_end` | Moves it to the end | `ac1eBD` |
 | `:gather` | Closes it up behind its first item | `aB1Dce` |
 | `:drop(4)` | Drops it into the gap before index 4 | `ac1BDe` |
+| `:to_index(3)` | Closes it up so that it starts at index 3 of the new list | `ac1BDe` |
 
-Gaps run from 0 to the list's size, and are counted as the user sees them, with the selected items still in place.
+Gaps run from 0 to the list's size, and are counted as the user sees them, with the selected items still in place. So a dropped selection lands short of its gap's number when some of it came from above. A move to an index counts in the new list instead, as a "Move to position" box needs. Moving `aBcDef` to index 3 gives `aceBDf`, while a drop into gap 3 gives `acBDef`.
+
+Indexes count from 0, and include locked items. If the selection has no room, because there are too few unlocked indexes from there on, the answer is that of `:to_end`, so 9999 can mean last. If it has room but a locked item has that very index, the move is blocked, since the selection can't start there.
 
 `swap_within(items, is_selected, is_partner, is_locked)` has the selected items trade places with their partners, first with first, second with second and so on. If one side has more, its extra items follow the last one that got a place. Swapping `ABC` with `X` turns `ABCmX` into `XmABC`.
 
@@ -134,9 +137,9 @@ Both calls return an `Outcome<Exchanged<T>, PinnedBlocked>`. The other four call
 |-|-|
 | `:unchanged(:nothing_selected)` | No item is selected |
 | `:unchanged(:already_there)` | The selection is where the move would put it, as when it's nudged against the end of the list |
-| `:blocked(:locks_in_the_way)` | Nothing can move, though something would if no item were locked |
+| `:blocked(:locks_in_the_way)` | Nothing can move, though something would if no item were locked. That includes a move to a locked item's index, if the selection has room there |
 | `:blocked(:selected_item_is_locked)` | A selected item or a partner is locked. To move the rest anyway, have `is_selected` leave locked items out |
-| `:blocked(:no_such_gap)` | The gap isn't in the list |
+| `:blocked(:no_such_gap)` | The gap isn't in the list, or the index is negative |
 | `:blocked(:nothing_to_swap_with)` | Only one side of a swap has any items |
 | `:blocked(:selections_overlap)` | An item is both selected and a partner |
 | `:blocked(:no_room_for_pin(place))` | A pinned move can't keep the pin that's at `place` |
@@ -153,6 +156,8 @@ For lists of any size, with any selection and any locks:
 - After a pinned move, each pin is in its own list, as far as before from the end that it's pinned to, and the pins keep their order. A move is blocked for a pin only if no lists of the new sizes could keep all the pins, and the pin that's named is the first that can't be kept.
 - The new selection is just the items that were selected.
 - A nudge, a move to an end, a gather, a drop, a transfer and both swaps put the selection where this page says, with or without pins, and even if a swap's sides differ in size.
+- After a move to an index, the selection is closed up and its first item is at exactly that index. If it had no room there, it's at the end instead. If it had room and a locked item has the index, the move is blocked.
+- Asking for the same index again, with the new list, the new selection and the same locks, moves nothing.
 - `:moved` means that some item has a new position. Any other outcome means that its reason holds. A move that would leave every item where it is gives `:locks_in_the_way` if something would move with no item locked, and `:already_there` if not.
 - If several reasons hold, the one that's given is the one that this page says.
 - Each of your tests is asked about an item at most once, and is only ever given an item with its own position.
@@ -171,6 +176,8 @@ No rule is left to a check at run time. `stet add` mentions unproved guards beca
 ## What's only tested
 
 That tests with side effects get the same results as pure ones. This is checked for all six functions, on every short list and on longer random ones. All six are also compared with a plain model in the same way, and a pinned move with nothing pinned is compared with `transfer` or `swap_between`.
+
+That a move to an index with no room gives the same reason as `:to_end` when nothing moves, and that asking again gives `:already_there` or `:locks_in_the_way` and no other reason. Both are checked at every index of every short list, and of longer random ones.
 
 That the two programs on this page print what their comments say. test/readme.sh runs them.
 

@@ -45,9 +45,11 @@ pub type Unchanged = nothing_selected | already_there
 
 // Why a move couldn't be made.
 pub type Blocked =
+  // The gap isn't in the list, or the index to move to is negative.
   | no_such_gap
   | selected_item_is_locked
-  // Nothing could move, though something would have if no item were locked.
+  // Nothing could move, though something would have if no item were locked. That includes a
+  // selection that would have to start at a locked item's index.
   | locks_in_the_way
   // Only one side of a swap has any items.
   | nothing_to_swap_with

@@ -85,9 +85,9 @@ test "equal items can be told apart by their indexes" {
 }
 
 test "the moves in the README" {
-  moves: List<Move> = [:nudge_up, :nudge_down, :to_start, :to_end, :gather, :drop(4)]
+  moves: List<Move> = [:nudge_up, :nudge_down, :to_start, :to_end, :gather, :drop(4), :to_index(3)]
   expect moves.map(wanted => moved("aB1cDe", wanted))
-    == ["Ba1Dce", "ac1BeD", "BD1ace", "ac1eBD", "aB1Dce", "ac1BDe"]
+    == ["Ba1Dce", "ac1BeD", "BD1ace", "ac1eBD", "aB1Dce", "ac1BDe", "ac1BDe"]
 }
 
 test "each test is asked about each item once" {
