@@ -137,12 +137,13 @@ proof fn new_depths_start_at(
   prove after[first] == :selected and after[..first].count_of(:selected) == 0
   prove roles.is_match(before, old_index[first], after, first)
   prove depth_at(after, first) == unlocked_count(before[..index])
-  prove after[..first].count_of(:partner) == 0
   prove every i in 0..=before.size {
     before[..i].count_of(:locked) == after[..i].count_of(:locked)
   }
 
   roles.counts_add_up(after[..first])
+
+  // Both indexes are unlocked and have as many unlocked ones before them, so they're the same.
   prove unlocked_count(before[..first]) == unlocked_count(before[..index])
   if first != index {
     unlocked_count_grows(before, min(first, index), max(first, index))
@@ -156,10 +157,10 @@ proof fn lock_is_to_blame(was: [Role], unlocked: [Role], index: Int) {
   claim not changes_nothing(unlocked, :to_index(index))
 
   first = unlocked.find_where(role => role == :selected) else 0
-  prove unlocked[first] == :selected and unlocked[index] == :other
-  prove unlocked[..index].count_of(:partner) == 0
   roles.counts_add_up(unlocked[..index])
   prove (unlocked[..index].count_of(:selected) > 0) == (first < index)
+
+  // The item at the index has to change sides with the first selected one.
   prove belongs_before(unlocked, :to_index(index), index, first) == (first < index)
 }
 
@@ -179,7 +180,6 @@ proof fn settled_layouts_agree(a: [Role], b: [Role], index: Int, end: Int) {
     if a[at] == :other { no_selected_past_its_depth(a, index, at) }
     if b[at] == :other { no_selected_past_its_depth(b, index, at) }
     prove unlocked_count(up_to(a, index)) == unlocked_count(up_to(b, index))
-    prove a[at] == b[at]
   }
 }
 
@@ -189,9 +189,7 @@ proof fn no_selected_past_its_depth(was: [Role], index: Int, other: Int) {
   claim if depth_at(was, other) == min(unlocked_count(up_to(was, index)), was.count_of(:other)) {
     was[..other].count_of(:selected) == was.count_of(:selected)
   } by {
-    prove every at in other..was.size { was[at] != :selected } by {
-      depth_tells_side(was, other, at)
-    }
+    prove every at in other..was.size { was[at] != :selected }
   }
 }
 
@@ -213,8 +211,6 @@ proof fn new_depths_settle(before: [Role], index: Int, after: [Role], old_index:
   } by {
     prove roles.is_match(before, old_index[at], after, at)
   }
-
-  prove is_settled(after, index)
 
   if is_settled(before, index) { settled_layouts_agree(before, after, index, before.size) }
 }
