@@ -153,13 +153,14 @@ For lists of any size, with any selection and any locks:
 - No item is lost or copied, and each is where the mapping says.
 - The selected items keep their order, and so do the others. In a swap, each side keeps its own order. Within a list, "the others" leaves out the locked items, since items flow past those. In a pinned move, it leaves out the pins.
 - Within a list, a locked item keeps its index. Between lists, the selected items change lists, and no other item does.
-- After a pinned move, each pin is in its own list, as far as before from the end that it's pinned to, and the pins keep their order. A move is blocked for a pin only if no lists of the new sizes could keep all the pins, and the pin that's named is the first that can't be kept.
-- The new selection is just the items that were selected.
+- After a pinned move, each pin is in its own list, as far as before from the end that it's pinned to, and the pins keep their order.
+- A move is blocked for a pin only if the new lists couldn't keep all the pins both in place and in order. The pin that's named is the first that can't be kept.
+- The new selection is just the items that were selected. Between lists, each list's selection is the items that arrived in it.
 - A nudge, a move to an end, a gather, a drop, a transfer and both swaps put the selection where this page says, with or without pins, and even if a swap's sides differ in size.
-- After a move to an index, the selection is closed up and its first item is at exactly that index. If it had no room there, it's at the end instead. If it had room and a locked item has the index, the move is blocked.
+- After a move to an index, the first selected item is at exactly that index, and the rest follow it with only locked items between them. A selection that has no room there goes to the end instead. One that has room is blocked if a locked item has the index.
 - Asking for the same index again, with the new list, the new selection and the same locks, moves nothing.
-- `:moved` means that some item has a new position. Any other outcome means that its reason holds. A move that would leave every item where it is gives `:locks_in_the_way` if something would move with no item locked, and `:already_there` if not.
-- If several reasons hold, the one that's given is the one that this page says.
+- `:moved` means that some item has a new position. Any other outcome means what "When nothing moves" says, and if several reasons hold, you get the one that it puts first.
+- A move that would leave every item where it is gives `:locks_in_the_way` if something would move with no item locked, and `:already_there` if not.
 - Each of your tests is asked about an item at most once, and is only ever given an item with its own position.
 - Every call returns if your tests do, and doesn't panic unless they do or memory runs out. Code that says `must not panic` can call all six functions.
 
@@ -171,7 +172,7 @@ The proofs stop here:
 - The claims about results are for tests that have no side effects.
 - Nothing checks that the two lists of a transfer or a swap are different lists in your program.
 
-No rule is left to a check at run time. `stet add` mentions unproved guards because it doesn't use the claims, which rule them all out.
+No rule is left to a check at run time. `stet add` warns of "unproved guards that could panic" because it doesn't look at the claims, which prove that none of them can.
 
 ## What's only tested
 
