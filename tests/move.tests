@@ -63,8 +63,9 @@ test "a move that changes nothing says so" {
 }
 
 test "a move that is blocked says why" {
-  expect moved("0Ab", :to_start) == "blocked: locks_in_the_way"
-  expect moved("A1B", :gather) == "blocked: locks_in_the_way"
+  expect moved(each("0Ab", "1Ab"), :to_start) == "blocked: locks_in_the_way"
+  expect moved("bA1", :to_end) == "blocked: locks_in_the_way"
+  expect moved(each("A1B", "aB1Cd"), :gather) == "blocked: locks_in_the_way"
   expect moved("aB1c", :drop(3)) == "blocked: locks_in_the_way"
   expect moved("aB!", :to_start) == "blocked: selected_item_is_locked"
 }

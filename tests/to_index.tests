@@ -29,6 +29,7 @@ test "a selection that just fits, or doesn't, goes to the end" {
 
 test "the selection closes up behind a first item that's at the index already" {
   expect outcome_of("aBcD", :to_index(1)) == made("aBDc", [1, 2], [0, 1, 3, 2])
+  expect outcome_of("aB1cD", :to_index(1)) == made("aB1Dc", [1, 3], [0, 1, 2, 4, 3])
 }
 
 test "a selection that's already there says so" {
@@ -38,7 +39,8 @@ test "a selection that's already there says so" {
 }
 
 test "a negative index is refused before any other reason" {
-  expect moved_to(each("aBc", "abc", "a!", ""), each(-1, Int.min_value())) == "blocked: no_such_gap"
+  expect moved_to(each("aBc", "aB1Cd", "abc", "a!", ""), each(-1, Int.min_value()))
+    == "blocked: no_such_gap"
 }
 
 test "a move to an index needs a selection" {
@@ -52,8 +54,9 @@ test "the index counts locked items, and the selection flows around them" {
 }
 
 test "a selection can't start at a locked item's index" {
-  expect moved_to(each("Ab1cd", "Ab1c", "ab1Cd", "ab1cD"), 2) == "blocked: locks_in_the_way"
-  expect moved_to("1aB", 0) == "blocked: locks_in_the_way"
+  expect moved_to(each("Ab1cd", "Ab1c", "ab1Cd", "ab1cD", "aB1Cd"), 2)
+    == "blocked: locks_in_the_way"
+  expect moved_to(each("1aB", "1Ab"), 0) == "blocked: locks_in_the_way"
   expect moved_to("a1b", 1) == "unchanged: nothing_selected"
   expect moved_to("!1b", 1) == "blocked: selected_item_is_locked"
 }
@@ -64,10 +67,20 @@ test "locked indexes don't count as room" {
   expect moved_to("ABc1d", 3) == "cdA1B"
 }
 
-test "locks are blamed if they alone keep a selection apart or from the end" {
-  expect moved_to("aB1Cd", 1) == "blocked: locks_in_the_way"
-  expect moved_to("aB1", 9999) == "blocked: locks_in_the_way"
+test "a selection that starts at the index is already there, even if locks split it" {
+  expect outcome_of("ABc1de", :to_index(2)) == made("cdA1Be", [2, 4], [2, 4, 0, 3, 1, 5])
+  expect moved_to("cdA1Be", 2) == "unchanged: already_there"
+  expect moved_to("aB1Cd", 1) == "unchanged: already_there"
   expect moved_to("1aBC2", 2) == "unchanged: already_there"
+}
+
+test "a selection that only locks keep from the very end is already there" {
+  expect moved_to("Ab1", 9999) == "bA1"
+  expect moved_to("bA1", each(1, 2, 9999)) == "unchanged: already_there"
+}
+
+test "a lock isn't in the way at an index where the selection has no room" {
+  expect moved_to("A1B", each(0, 1, 2)) == "unchanged: already_there"
 }
 
 fn move_items(items: [Item], wanted: Move) -> Outcome<Reordered<Item>> {
