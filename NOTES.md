@@ -1,7 +1,7 @@
 # Notes
 
 ## Open questions about the spec
-- What should a move to an index do when a locked item has that index? The ticket doesn't mention locks. The lock can't move (rule 3) and the selection can't start anywhere else (rule 10), so for now it's blocked with `:locks_in_the_way`, as for `Ab1cd` with index 2. Starting at the next unlocked index instead would need an exception to rule 10.
+None.
 
 ## Rules that must always hold
 1. No item is ever lost or copied.
@@ -14,7 +14,8 @@
 8. A call's work grows no faster than the lists do.
 9. After a pinned move, every pinned item is in its own list, exactly as far as before from the end that it's pinned to, and the pins keep their order. A move is blocked for a pin only when that can't be done.
 10. When a move to an index is made, the first selected item is at exactly that index, unless the selection had no room between there and the end.
-11. Asking for the same index again straight afterward changes nothing.
+11. After a move to an index is made, asking for the same index again straight afterward says that the selection is already there.
+12. A move to an index says that locks are in the way only when a locked item has that index and the selection has room there.
 
 ## Other rules
 - A selected item that's locked blocks the whole move. Every hold but `:unlocked` counts as locked.
@@ -26,7 +27,6 @@
 - The pinned moves have a type of their own for why they're blocked, so a caller's `match` on the other calls' reasons needs no arm for pins.
 - If only part of a selection can be nudged, that part moves, and the outcome is `:moved`.
 - A drop puts the selection between the unlocked items on each side of the gap. Next to a lock, that can be on the lock's far side: dropping `A` after the `1` of `Ab1c` gives `bA1c`.
-- A selection has room at an index if there's an unlocked index for each of its items from there to the end. With no room, the answer is that of a move to the end, even if a locked item has the index: moving `Ab1` to index 2 gives `bA1`.
-- A selection that starts at the index already, and is only split by locks, gets `:locks_in_the_way`, as it does from a gather. So that, and not only `:already_there`, can be the answer to asking again.
+- A selection has room at an index if there's an unlocked index for each of its items from there to the end. With no room, the items go where a move to the end puts them, even if a locked item has the index: moving `Ab1` to index 2 gives `bA1`.
 - A move counts as a change when an item's position changes, even if it trades places with an equal item.
 - After `swap_within`, the selection is the selected items and not their partners, which `new_index` finds.

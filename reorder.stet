@@ -127,10 +127,23 @@ pub fn move<T: Copy>(
     :unchanged(:already_there) | :blocked(:locks_in_the_way) => not bad_gap
       and not bad_selection
       and was.has(:selected)
-      and (if on_lock { result is :blocked(_) } else { changes_nothing(was, wanted) })
-      // The locks are blamed just if something would move without them.
-      and (result is :blocked(_)) != changes_nothing(if_unlocked, wanted)
+      and (on_lock or changes_nothing(was, wanted))
     else => false
+  }
+
+  // The locks are only blamed if something would move without them. A move to an index also needs
+  // a lock at that very index, and room there.
+  claim if result is :blocked(:locks_in_the_way) {
+    not changes_nothing(if_unlocked, wanted) and (on_lock or wanted is not :to_index(_))
+  }
+
+  // A selection that's said to be at an index really starts there, unless it has no room.
+  claim if result is :unchanged(:already_there) {
+    if wanted is :to_index(index) {
+      not fits_at(was, index) or (was.get(index) == :selected and not was[..index].has(:selected))
+    } else {
+      changes_nothing(if_unlocked, wanted)
+    }
   }
 
   // A move to an index leaves the selection settled there, and doesn't move one that is.
@@ -443,9 +456,9 @@ pub fn swap_between_pinned<T: Copy>(
   :moved(moved)
 }
 
-// Asking for the same index again straight afterward changes nothing. If the first call doesn't
-// move anything, the second would be the very same call.
-pub proof fn asking_again_changes_nothing(
+// After a move to an index is made, asking for the same index again says that the selection is
+// already there.
+pub proof fn asking_again_is_already_there(
   items: [Int],
   selected: [Bool],
   locked: [Bool],
@@ -464,7 +477,7 @@ pub proof fn asking_again_changes_nothing(
       (at, _) => moved.selection.has(at),
       (at, _) => locked.get(at) == true,
       :to_index(index),
-    ) is not :moved(_)
+    ) is :unchanged(:already_there)
   }
 
   if first is :moved(moved) {

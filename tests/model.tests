@@ -68,7 +68,11 @@ fn model_move(items: [Item], wanted: Move) -> Outcome<Reordered<Item>> {
 
   if wanted is :to_index(index) {
     room = items[min(index, items.size)..].count(item => not item.is_locked)
-    if room < selected(items).size { return model_move(items, :to_end) }
+    if room < selected(items).size {
+      to_end = model_move(items, :to_end)
+      return if to_end is :moved(_) { to_end } else { :unchanged(:already_there) }
+    }
+
     if items[index].is_locked { return :blocked(:locks_in_the_way) }
   }
 
@@ -81,6 +85,7 @@ fn model_move(items: [Item], wanted: Move) -> Outcome<Reordered<Item>> {
 
   moved = with_locks_restored(items, moved_freely(free, among_free))
   if moved != items { return :moved(reordered(items, moved)) }
+  if wanted is :to_index(_) { return :unchanged(:already_there) }
   if moved_freely(items, wanted) != items { return :blocked(:locks_in_the_way) }
   :unchanged(:already_there)
 }

@@ -87,19 +87,29 @@ fn move_items(items: [Item], wanted: Move) -> Outcome<Reordered<Item>> {
   reorder.move(items, (_, item) => item.is_selected, (_, item) => item.is_locked, wanted)
 }
 
-// The selection starts at the index, or else has no room and gets the answer of a move to the end.
-// Asking again changes nothing.
+// The selection starts at the index, or else has no room and goes where a move to the end puts it.
+// Only a lock at an index with room is in the way, and asking again finds the selection there.
 fn check_rules(kinds: [Kind]) {
   items = items_of(kinds)
   for index in 0..=items.size {
     outcome = move_items(items, :to_index(index))
     has_room =
       items[index..].count(item => not item.is_locked) >= items.count(item => item.is_selected)
-    if not has_room { expect outcome == move_items(items, :to_end) }
+    if not has_room {
+      expect outcome == match move_items(items, :to_end) {
+        :blocked(:locks_in_the_way) => :unchanged(:already_there)
+        same => same
+      }
+    }
+
+    if outcome is :blocked(:locks_in_the_way) { expect has_room and items[index].is_locked }
+    if outcome is :unchanged(:already_there) {
+      expect (items.find_where(item => item.is_selected) == index) == has_room
+    }
+
     if outcome is :moved(moved) {
       expect (moved.selection[0] == index) == has_room
       expect move_items(moved.items, :to_index(index)) is :unchanged(:already_there)
-        | :blocked(:locks_in_the_way)
     }
   }
 }
