@@ -52,7 +52,7 @@ In these pictures, capitals are selected and digits are locked. A locked item ke
 
 Gaps run from 0 to the list's size, and are counted as the user sees them, with the selected items still in place. So a dropped selection lands short of its gap's number when some of it came from above. A move to an index counts in the new list instead, as a "Move to position" box needs. Moving `aBcDef` to index 3 gives `aceBDf`, while a drop into gap 3 gives `acBDef`.
 
-Indexes count from 0, and include locked items. If the selection has no room, because there are too few unlocked indexes from there on, the answer is that of `:to_end`, so 9999 can mean last. If it has room but a locked item has that very index, the move is blocked, since the selection can't start there.
+Indexes count from 0, and include locked items. If the selection has no room, because there are too few unlocked indexes from there on, the items go where `:to_end` puts them, so 9999 can mean last. If it has room but a locked item has that very index, the move is blocked, since the selection can't start there. That's the only time that locks are in its way. Otherwise a move to an index that would leave every item where it is gives `:already_there`, even if locks split the selection or keep it from the very end. So moving `ABc1de` to index 2 gives `cdA1Be`, and asking again says that it's already there.
 
 `swap_within(items, is_selected, is_partner, is_locked)` has the selected items trade places with their partners, first with first, second with second and so on. If one side has more, its extra items follow the last one that got a place. Swapping `ABC` with `X` turns `ABCmX` into `XmABC`.
 
@@ -137,7 +137,7 @@ Both calls return an `Outcome<Exchanged<T>, PinnedBlocked>`. The other four call
 |-|-|
 | `:unchanged(:nothing_selected)` | No item is selected |
 | `:unchanged(:already_there)` | The selection is where the move would put it, as when it's nudged against the end of the list |
-| `:blocked(:locks_in_the_way)` | Nothing can move, though something would if no item were locked. That includes a move to a locked item's index, if the selection has room there |
+| `:blocked(:locks_in_the_way)` | Nothing can move, though something would if no item were locked. A move to an index only says this if a locked item has that index and the selection has room there |
 | `:blocked(:selected_item_is_locked)` | A selected item or a partner is locked. To move the rest anyway, have `is_selected` leave locked items out |
 | `:blocked(:no_such_gap)` | The gap isn't in the list, or the index is negative |
 | `:blocked(:nothing_to_swap_with)` | Only one side of a swap has any items |
@@ -157,10 +157,11 @@ For lists of any size, with any selection and any locks:
 - A move is blocked for a pin only if the new lists couldn't keep all the pins both in place and in order. The pin that's named is the first that can't be kept.
 - The new selection is just the items that were selected. Between lists, each list's selection is the items that arrived in it.
 - A nudge, a move to an end, a gather, a drop, a transfer and both swaps put the selection where this page says, with or without pins, and even if a swap's sides differ in size.
-- After a move to an index, the first selected item is at exactly that index, and the rest follow it with only locked items between them. A selection that has no room there goes to the end instead. One that has room is blocked if a locked item has the index.
-- Asking for the same index again, with the new list, the new selection and the same locks, moves nothing.
+- After a move to an index, the first selected item is at exactly that index, and the rest follow it with only locked items between them. A selection that has no room there goes to the end instead.
+- Locks are in the way of a move to an index just when a locked item has that index and the selection has room there. Otherwise, if it would leave every item where it is, it gives `:already_there`, and then the selection does start at the index or has no room there.
+- Any other kind of move that would leave every item where it is gives `:locks_in_the_way` if something would move with no item locked, and `:already_there` if not.
+- After a move to an index is made, asking for the same index again, with the new list, the new selection and the same locks, gives `:already_there`.
 - `:moved` means that some item has a new position. Any other outcome means what "When nothing moves" says, and if several reasons hold, you get the one that it puts first.
-- A move that would leave every item where it is gives `:locks_in_the_way` if something would move with no item locked, and `:already_there` if not.
 - Each of your tests is asked about an item at most once, and is only ever given an item with its own position.
 - Every call returns if your tests do, and doesn't panic unless they do or memory runs out. Code that says `must not panic` can call all six functions.
 
@@ -177,8 +178,6 @@ No rule is left to a check at run time. `stet add` warns of "unproved guards tha
 ## What's only tested
 
 That tests with side effects get the same results as pure ones. This is checked for all six functions, on every short list and on longer random ones. All six are also compared with a plain model in the same way, and a pinned move with nothing pinned is compared with `transfer` or `swap_between`.
-
-That a move to an index with no room gives the same reason as `:to_end` when nothing moves, and that asking again gives `:already_there` or `:locks_in_the_way` and no other reason. Both are checked at every index of every short list, and of longer random ones.
 
 That the two programs on this page print what their comments say. test/readme.sh runs them.
 

@@ -33,7 +33,7 @@ pub type Move =
   // Closes the selection up behind its first item.
   | gather
   // Closes the selection up so that it starts at this index of the new list. If there are too few
-  // unlocked indexes from there on, it's a move to the end. Otherwise a locked item at that index
+  // unlocked indexes from there on, it goes to the end. Otherwise a locked item at that index
   // blocks it.
   | to_index(Int)
 
@@ -48,8 +48,8 @@ pub type Blocked =
   // The gap isn't in the list, or the index to move to is negative.
   | no_such_gap
   | selected_item_is_locked
-  // Nothing could move, though something would have if no item were locked. That includes a
-  // selection that would have to start at a locked item's index.
+  // Nothing could move, though something would have if no item were locked. A move to an index
+  // only says this if a locked item has that index and the selection has room there.
   | locks_in_the_way
   // Only one side of a swap has any items.
   | nothing_to_swap_with
@@ -151,6 +151,12 @@ pub fn move<T: Copy>(
     not is_settled(was, index) and is_settled(reselected(was, moved.selection), index)
   }
 
+  // It leaves as many items selected as it found, and none of them is locked.
+  claim if wanted is :to_index(_) and result is :moved(moved) {
+    roles.same_counts(was, reselected(was, moved.selection))
+      and every at in moved.selection { was.get(at) != :locked }
+  }
+
   if wanted is :drop(gap) and not (0 <= gap <= items.size) { return :blocked(:no_such_gap) }
   if wanted is :to_index(index) and index < 0 { return :blocked(:no_such_gap) }
   before = read_roles(answers(items, is_selected), answers(items, is_locked))
@@ -182,6 +188,22 @@ pub fn move<T: Copy>(
   }
 
   proof new_depths_do_move(before, wanted, after, range_list(0, items.size))
+
+  // A selection has reached its index even if locks split it, or keep it from the very end.
+  if wanted is :to_index(index) {
+    proof if fits_at(before, index) {
+      new_depths_start_at(
+        before,
+        index,
+        after,
+        match_up(after, before),
+        positions_of(after, :selected),
+      )
+    }
+
+    return :unchanged(:already_there)
+  }
+
   unlocked = layout.unlocked(before)
   unhindered = layout_after(unlocked, wanted)
   prove unlocked == if_unlocked
@@ -489,6 +511,13 @@ pub proof fn asking_again_is_already_there(
       answers(moved.items, (at, _) => moved.selection.has(at)),
       answers(moved.items, (at, _) => locked.get(at) == true),
     )
+    room_is_kept(was, reselected(was, moved.selection), index)
+    prove reselected(was, moved.selection).has(:selected)
+    prove not overlap(
+      answers(moved.items, (at, _) => moved.selection.has(at)),
+      answers(moved.items, (at, _) => locked.get(at) == true),
+    )
+    prove reselected(was, moved.selection).get(index) != :locked or not fits_at(was, index)
   }
 }
 

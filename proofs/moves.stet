@@ -111,6 +111,12 @@ proof fn room_tells_depth(was: [Role], index: Int) {
   roles.counts_add_up(was)
 }
 
+// Room depends only on where the locks are and how many items are selected.
+proof fn room_is_kept(before: [Role], after: [Role], index: Int) {
+  require roles.same_counts(before, after), roles.same_locks(before, after)
+  claim fits_at(after, index) == fits_at(before, index)
+}
+
 proof fn unlocked_count_grows(was: [Role], from: Int, to: Int) {
   require 0 <= from < to <= was.size, was[from] != :locked
   claim unlocked_count(was[..from]) < unlocked_count(was[..to])

@@ -53,7 +53,7 @@ fn check_between(items: [Int], moved: Exchanged<Int>) {
   }
 }
 
-// A move that changes nothing is planned a second time, to see whether the locks are to blame.
+// Most moves that change nothing are planned a second time, to see whether the locks are to blame.
 fn run_idle_moves(items: [Int]) {
   settled = timed_outcome(
     "already there",
@@ -66,6 +66,12 @@ fn run_idle_moves(items: [Int]) {
     () => reorder.move(items, (at, _) => at % 2 == 1, (at, _) => at % 2 == 0, :gather),
   )
   if hemmed_in is not :blocked(:locks_in_the_way) { panic("the locks weren't in the way") }
+
+  split_up = timed_outcome(
+    "already at the index",
+    () => reorder.move(items, (at, _) => at % 2 == 1, (at, _) => at % 2 == 0, :to_index(1)),
+  )
+  if split_up is not :unchanged(:already_there) { panic("the selection wasn't at its index") }
 }
 
 // One item trades places with very many, which all go to its one place.
