@@ -131,6 +131,30 @@ A list that shrinks or grows may have no room for its pins. A pin can't be kept 
 
 Both calls return an `Outcome<Exchanged<T>, PinnedBlocked>`. The other four calls' reasons are a `Blocked`, which has no case for pins.
 
+## One move after another
+
+The `selection` that a call returns is a List, so make it a Set before the next call's test uses it. `selection.has(at)` compiles with either, but a List is searched again for every item. With every other row of 400,000 selected, a nudge then takes seconds instead of milliseconds. The same goes for each list's `selection` after a move between two.
+
+```stet
+import you/reorder
+
+fn main() {
+  var songs: List<Text> = ["reel", "jig", "waltz", "polka", "tango"]
+  var selection = Set.of([2, 4])
+
+  // Nudges the same two songs up twice.
+  for _ in 0..2 {
+    outcome = reorder.move(songs, (at, _) => selection.has(at), (_, _) => false, :nudge_up)
+    if outcome is :moved(moved) {
+      songs = moved.items
+      selection = Set.of(moved.selection)  // A Set keeps the next move fast.
+    }
+  }
+
+  Console.print(songs.join(" "))  // waltz reel tango jig polka
+}
+```
+
 ## When nothing moves
 
 | Outcome | Why |
@@ -179,6 +203,6 @@ No rule is left to a check at run time. `stet add` warns of "unproved guards tha
 
 That tests with side effects get the same results as pure ones. This is checked for all six functions, on every short list and on longer random ones. All six are also compared with a plain model in the same way, and a pinned move with nothing pinned is compared with `transfer` or `swap_between`.
 
-That the two programs on this page print what their comments say. test/readme.sh runs them.
+That the programs on this page print what their comments say. test/readme.sh runs them.
 
 That a call takes time in proportion to the lists' size, plus the cost of your tests. test/large.stet runs every kind of move on a million Ints, and fails if one takes over 4 s. The slowest took under 100 ms. The new lists hold copies of the items, so wrap large ones in `Frozen`.

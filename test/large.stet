@@ -74,6 +74,22 @@ fn run_idle_moves(items: [Int]) {
   if split_up is not :unchanged(:already_there) { panic("the selection wasn't at its index") }
 }
 
+// Carries the selection from one move into the next, as README.md shows.
+fn run_chained_nudges(items: [Int]) {
+  first = timed(
+    "first nudge",
+    () => reorder.move(items, (at, _) => at % 2 == 0, (_, _) => false, :nudge_down),
+  )
+  second = timed("next nudge", () => {
+    selection = Set.of(first.selection)
+    reorder.move(first.items, (at, _) => selection.has(at), (_, _) => false, :nudge_down)
+  })
+
+  if second.selection.map(at => second.items[at]) != items.filter(n => n % 2 == 0) {
+    panic("other items are selected")
+  }
+}
+
 // One item trades places with very many, which all go to its one place.
 fn run_lopsided_swaps(items: [Int]) {
   partner = items.find_last_where(n => is_partner(n)) else panic("there's no partner")
@@ -213,6 +229,7 @@ fn main() {
   check_between(items, traded)
 
   run_idle_moves(items)
+  run_chained_nudges(items)
   run_lopsided_swaps(items)
   run_pinned_moves(items)
 }
