@@ -155,6 +155,32 @@ fn main() {
 }
 ```
 
+## Undoing a move
+
+The opposite move isn't always an undo. Nudging `AbC` up and then down gives `bAC`, since only `C` could go up but both come down. Swapping `A` and `B` with the `X` of `AmBnX` twice gives `ABmnX`.
+
+To undo a move, keep the old list, or get it back from the mapping. The old list's item `i` is `moved.items[moved.new_index[i]]`:
+
+```stet
+import you/reorder
+
+fn main() {
+  items: List<Text> = ["A", "b", "C"]
+  selection = Set.of([0, 2])
+
+  outcome = reorder.move(items, (at, _) => selection.has(at), (_, _) => false, :nudge_up)
+  if outcome is :moved(moved) {
+    Console.print(moved.items.join(""))  // ACb
+    Console.print("{moved.new_index}")  // [0, 2, 1]
+
+    restored = moved.new_index.map(at => moved.items[at])
+    Console.print(restored.join(""))  // AbC
+  }
+}
+```
+
+After a move between two lists, each list's `new_place` gives that list back in the same way. Look a `:source(at)` up in `moved.source.items`, and a `:target(at)` in `moved.target.items`.
+
 ## When nothing moves
 
 | Outcome | Why |

@@ -21,6 +21,10 @@ test "when part of a selection is at the end already, a nudge moves the rest" {
   expect moved("AbC1", :nudge_down) == "bAC1"
 }
 
+test "the opposite nudge isn't always an undo" {
+  expect moved(moved("AbC", :nudge_up), :nudge_down) == "bAC"
+}
+
 test "a nudge with nowhere to go says why" {
   expect moved("ABc", :nudge_up) == "unchanged: already_there"
   expect moved("aBC", :nudge_down) == "unchanged: already_there"

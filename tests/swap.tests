@@ -65,6 +65,11 @@ test "selections of different sizes swap around locked items" {
   expect swapped_within("AB1CmX2n", "ABC", "X") == "Xm1ABC2n"
 }
 
+test "a second swap of different sizes doesn't undo the first" {
+  expect swapped_within("AmBnX", "AB", "X") == "XmnAB"
+  expect swapped_within("XmnAB", "AB", "X") == "ABmnX"
+}
+
 test "a swap within a list that can't be made says why" {
   expect swapped_within("ab", "", "") == "unchanged: nothing_selected"
   expect swapped_within("Ab", "A", "") == "blocked: nothing_to_swap_with"
