@@ -26,7 +26,6 @@ None.
 - A pin can't be kept if the index that it needs is outside its new list, or isn't greater than the one that the pin before it needs. The first such pin blocks the whole move, with the source's before the target's. Every other reason comes before this one.
 - The pinned moves have a type of their own for why they're blocked, so a caller's `match` on the other calls' reasons needs no arm for pins.
 - If only part of a selection can be nudged, that part moves, and the outcome is `:moved`.
-- A drop puts the selection between the unlocked items on each side of the gap. Next to a lock, that can be on the lock's far side: dropping `A` after the `1` of `Ab1c` gives `bA1c`.
 - A selection has room at an index if there's an unlocked index for each of its items from there to the end. With no room, the items go where a move to the end puts them, even if a locked item has the index: moving `Ab1` to index 2 gives `bA1`.
 - A move counts as a change when an item's position changes, even if it trades places with an equal item.
 - After `swap_within`, the selection is the selected items and not their partners, which `new_index` finds.

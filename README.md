@@ -52,7 +52,9 @@ In these pictures, capitals are selected and digits are locked. A locked item ke
 
 Gaps run from 0 to the list's size, and are counted as the user sees them, with the selected items still in place. So a dropped selection lands short of its gap's number when some of it came from above. A move to an index counts in the new list instead, as a "Move to position" box needs. Moving `aBcDef` to index 3 gives `aceBDf`, while a drop into gap 3 gives `acBDef`.
 
-Indexes count from 0, and include locked items. If the selection has no room, because there are too few unlocked indexes from there on, the items go where `:to_end` puts them, so 9999 can mean last. If it has room but a locked item has that very index, the move is blocked, since the selection can't start there. That's the only time that locks are in its way. Otherwise a move to an index that would leave every item where it is gives `:already_there`, even if locks split the selection or keep it from the very end. So moving `ABc1de` to index 2 gives `cdA1Be`, and asking again says that it's already there.
+A drop next to a lock can land on the lock's far side. It puts the selection between the unselected, unlocked items on each side of the gap, and then the items flow around the locks, which keep their indexes. Dropping the `A` of `Ab1c` into gap 3, after the lock, gives `bA1c`: `A` has to come between `b` and `c`, and the only free index there is before the lock.
+
+In a move to an index, indexes count from 0, and include locked items. If the selection has no room, because there are too few unlocked indexes from there on, the items go where `:to_end` puts them, so 9999 can mean last. If it has room but a locked item has that very index, the move is blocked, since the selection can't start there. That's the only time that locks are in its way. Otherwise a move to an index that would leave every item where it is gives `:already_there`, even if locks split the selection or keep it from the very end. So moving `ABc1de` to index 2 gives `cdA1Be`, and asking again says that it's already there.
 
 `swap_within(items, is_selected, is_partner, is_locked)` has the selected items trade places with their partners, first with first, second with second and so on. If one side has more, its extra items follow the last one that got a place. Swapping `ABC` with `X` turns `ABCmX` into `XmABC`.
 
