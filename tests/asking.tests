@@ -3,10 +3,7 @@
 // The claims about results leave out tests that have side effects, so each outcome is also compared
 // with the one for pure tests.
 import reorder { Place }
-import ./items {
-  Item, Kind, Movable, Row, all_moves, all_rows, items_of, items_of_rows, lists_of, made_movable,
-  small_lists,
-}
+import ./items { Item, Kind, Movable, all_moves, items_of, made_movable, small_lists }
 
 // The questions that one test was asked. A position is counted through both lists, like an id.
 type Questions { positions: List<Int> = [] }
@@ -24,11 +21,11 @@ fn check_moves(kinds: [Kind]) {
     outcome = reorder.move(
       items,
       (at, item) => selected.answer(at, item, item.is_selected),
-      (at, item) => locked.answer(at, item, item.is_locked),
+      (at, item) => locked.answer(at, item, item.is_locked()),
       wanted,
     )
     if_pure =
-      reorder.move(items, (_, item) => item.is_selected, (_, item) => item.is_locked, wanted)
+      reorder.move(items, (_, item) => item.is_selected, (_, item) => item.is_locked(), wanted)
     expect outcome == if_pure
   }
 }
@@ -40,13 +37,13 @@ fn check_swap_within(kinds: [Kind], partners: [Bool]) {
     items,
     (at, item) => selected.answer(at, item, item.is_selected),
     (at, item) => partner.answer(at, item, partners[at]),
-    (at, item) => locked.answer(at, item, item.is_locked),
+    (at, item) => locked.answer(at, item, item.is_locked()),
   )
   if_pure = reorder.swap_within(
     items,
     (_, item) => item.is_selected,
     (at, _) => partners[at],
-    (_, item) => item.is_locked,
+    (_, item) => item.is_locked(),
   )
   expect outcome == if_pure
 }
@@ -59,14 +56,14 @@ fn check_transfers(source_kinds: [Kind], target_kinds: [Kind]) {
     outcome = reorder.transfer(
       source,
       (at, item) => selected.answer(at, item, item.is_selected),
-      (at, item) => locked.answer(at, item, item.is_locked),
+      (at, item) => locked.answer(at, item, item.is_locked()),
       target,
       gap,
     )
     if_pure = reorder.transfer(
       source,
       (_, item) => item.is_selected,
-      (_, item) => item.is_locked,
+      (_, item) => item.is_locked(),
       target,
       gap,
     )
@@ -98,10 +95,14 @@ fn check_swap_between(source_kinds: [Kind], target_kinds: [Kind]) {
     source,
     target,
     (place, item) => selected.answer(joined_index(place, source.size), item, item.is_selected),
-    (place, item) => locked.answer(joined_index(place, source.size), item, item.is_locked),
+    (place, item) => locked.answer(joined_index(place, source.size), item, item.is_locked()),
   )
-  if_pure =
-    reorder.swap_between(source, target, (_, item) => item.is_selected, (_, item) => item.is_locked)
+  if_pure = reorder.swap_between(
+    source,
+    target,
+    (_, item) => item.is_selected,
+    (_, item) => item.is_locked(),
+  )
   expect outcome == if_pure
 }
 
@@ -139,9 +140,9 @@ test "longer lists are asked about at most once too" (
   check_swap_between(kinds, target)
 }
 
-fn check_pinned_transfers(source_rows: [Row], target_rows: [Row]) {
-  source = items_of_rows(source_rows)
-  target = items_of_rows(target_rows, source.size)
+fn check_pinned_transfers(source_kinds: [Kind], target_kinds: [Kind]) {
+  source = items_of(source_kinds)
+  target = items_of(target_kinds, source.size)
   for gap in -1..=target.size + 1 {
     var selected = Questions {}, held = Questions {}
     outcome = reorder.transfer_pinned(
@@ -163,9 +164,9 @@ fn check_pinned_transfers(source_rows: [Row], target_rows: [Row]) {
   }
 }
 
-fn check_pinned_swap(source_rows: [Row], target_rows: [Row]) {
-  source = items_of_rows(source_rows)
-  target = items_of_rows(target_rows, source.size)
+fn check_pinned_swap(source_kinds: [Kind], target_kinds: [Kind]) {
+  source = items_of(source_kinds)
+  target = items_of(target_kinds, source.size)
   var selected = Questions {}, held = Questions {}
   outcome = reorder.swap_between_pinned(
     source,
@@ -183,7 +184,7 @@ fn check_pinned_swap(source_rows: [Row], target_rows: [Row]) {
 }
 
 test "a pinned move asks about each item at most once" {
-  lists = lists_of(all_rows, 2)
+  lists = small_lists(2, Kind.all)
   for source in lists {
     for target in lists {
       check_pinned_transfers(source, target)
@@ -193,8 +194,8 @@ test "a pinned move asks about each item at most once" {
 }
 
 test "a pinned move between longer lists asks at most once too" (
-  source: List<Row>,
-  target: List<Row>,
+  source: List<Kind>,
+  target: List<Kind>,
 ) {
   check_pinned_transfers(made_movable(source), made_movable(target))
   check_pinned_swap(made_movable(source), made_movable(target))

@@ -1,10 +1,7 @@
 // Compares the package with a slow, plain model, which shuffles the items themselves as a person
 // would. The model calls nothing of the package's.
 import reorder { Exchanged, Move, Outcome, PinnedBlocked, Place, Reordered, Side }
-import ./items {
-  Item, Kind, Movable, Row, all_moves, all_rows, items_of, items_of_rows, lists_of, made_movable,
-  movable_rows, small_lists,
-}
+import ./items { Item, Kind, Movable, all_moves, items_of, made_movable, small_lists }
 
 fn selected(items: [Item]) -> List<Item> { items.filter(item => item.is_selected) }
 
@@ -44,9 +41,9 @@ fn moved_freely(items: [Item], wanted: Move) -> List<Item> {
 
 // Takes the locked items out of `moved`, and puts each back at the index that it had in `items`.
 fn with_locks_restored(items: [Item], moved: [Item]) -> List<Item> {
-  var list = moved.filter(item => not item.is_locked)
+  var list = moved.filter(item => not item.is_locked())
   for at, item in items {
-    if item.is_locked { list.insert(at, item) }
+    if item.is_locked() { list.insert(at, item) }
   }
 
   list
@@ -63,23 +60,23 @@ fn reordered(items: [Item], moved: [Item]) -> Reordered<Item> {
 fn model_move(items: [Item], wanted: Move) -> Outcome<Reordered<Item>> {
   if wanted is :drop(gap) and (gap < 0 or gap > items.size) { return :blocked(:no_such_gap) }
   if wanted is :to_index(index) and index < 0 { return :blocked(:no_such_gap) }
-  if selected(items).any(item => item.is_locked) { return :blocked(:selected_item_is_locked) }
+  if selected(items).any(item => item.is_locked()) { return :blocked(:selected_item_is_locked) }
   if selected(items).is_empty() { return :unchanged(:nothing_selected) }
 
   if wanted is :to_index(index) {
-    room = items[min(index, items.size)..].count(item => not item.is_locked)
+    room = items[min(index, items.size)..].count(item => not item.is_locked())
     if room < selected(items).size {
       to_end = model_move(items, :to_end)
       return if to_end is :moved(_) { to_end } else { :unchanged(:already_there) }
     }
 
-    if items[index].is_locked { return :blocked(:locks_in_the_way) }
+    if items[index].is_locked() { return :blocked(:locks_in_the_way) }
   }
 
-  free = items.filter(item => not item.is_locked)
+  free = items.filter(item => not item.is_locked())
   among_free: Move = match wanted {
-    :drop(gap) => :drop(items[..gap].count(item => not item.is_locked))
-    :to_index(index) => :to_index(items[..index].count(item => not item.is_locked))
+    :drop(gap) => :drop(items[..gap].count(item => not item.is_locked()))
+    :to_index(index) => :to_index(items[..index].count(item => not item.is_locked()))
     else => wanted
   }
 
@@ -94,7 +91,7 @@ fn check_moves(kinds: [Kind]) {
   items = items_of(kinds)
   for wanted in all_moves(items.size) {
     outcome =
-      reorder.move(items, (_, item) => item.is_selected, (_, item) => item.is_locked, wanted)
+      reorder.move(items, (_, item) => item.is_selected, (_, item) => item.is_locked(), wanted)
     expect outcome == model_move(items, wanted)
   }
 }
@@ -134,7 +131,7 @@ fn place_in(source: [Item], target: [Item], item: Item) -> Place {
 
 fn model_transfer(source: [Item], target: [Item], gap: Int) -> Outcome<Exchanged<Item>> {
   if gap < 0 or gap > target.size { return :blocked(:no_such_gap) }
-  if selected(source).any(item => item.is_locked) { return :blocked(:selected_item_is_locked) }
+  if selected(source).any(item => item.is_locked()) { return :blocked(:selected_item_is_locked) }
   if selected(source).is_empty() { return :unchanged(:nothing_selected) }
 
   new_target = target[..gap] + selected(source) + target[gap..]
@@ -148,7 +145,7 @@ fn check_transfers(kinds: [Kind], target_size: Int) {
     outcome = reorder.transfer(
       source,
       (_, item) => item.is_selected,
-      (_, item) => item.is_locked,
+      (_, item) => item.is_locked(),
       target,
       gap,
     )
@@ -184,7 +181,7 @@ fn replaced(items: [Item], leaving: [Item], arriving: [Item]) -> List<Item> {
 fn model_swap_between(source: [Item], target: [Item]) -> Outcome<Exchanged<Item>> {
   ours = selected(source)
   theirs = selected(target)
-  if (ours + theirs).any(item => item.is_locked) { return :blocked(:selected_item_is_locked) }
+  if (ours + theirs).any(item => item.is_locked()) { return :blocked(:selected_item_is_locked) }
   if ours.is_empty() and theirs.is_empty() { return :unchanged(:nothing_selected) }
   if ours.is_empty() or theirs.is_empty() { return :blocked(:nothing_to_swap_with) }
 
@@ -194,8 +191,12 @@ fn model_swap_between(source: [Item], target: [Item]) -> Outcome<Exchanged<Item>
 fn check_swap_between(source_kinds: [Kind], target_kinds: [Kind]) {
   source = items_of(source_kinds)
   target = items_of(target_kinds, source.size)
-  outcome =
-    reorder.swap_between(source, target, (_, item) => item.is_selected, (_, item) => item.is_locked)
+  outcome = reorder.swap_between(
+    source,
+    target,
+    (_, item) => item.is_selected,
+    (_, item) => item.is_locked(),
+  )
   expect outcome == model_swap_between(source, target)
 }
 
@@ -215,7 +216,7 @@ test "a swap between longer lists matches the model" (
 
 fn model_swap_within(items: [Item], theirs: [Item]) -> Outcome<Reordered<Item>> {
   ours = selected(items)
-  if (ours + theirs).any(item => item.is_locked) { return :blocked(:selected_item_is_locked) }
+  if (ours + theirs).any(item => item.is_locked()) { return :blocked(:selected_item_is_locked) }
   if ours.any(item => theirs.has(item)) { return :blocked(:selections_overlap) }
   if ours.is_empty() and theirs.is_empty() { return :unchanged(:nothing_selected) }
   if ours.is_empty() or theirs.is_empty() { return :blocked(:nothing_to_swap_with) }
@@ -231,7 +232,7 @@ fn check_swap_within(items: [Item], partners: [Item]) {
     items,
     (_, item) => item.is_selected,
     (_, item) => partners.has(item),
-    (_, item) => item.is_locked,
+    (_, item) => item.is_locked(),
   )
   expect outcome == model_swap_within(items, partners)
 }
@@ -297,7 +298,7 @@ fn repinned(source: [Item], target: [Item], plain: Outcome<Exchanged<Item>>) -> 
 
 fn model_transfer_pinned(source: [Item], target: [Item], gap: Int) -> Pinned {
   if gap < 0 or gap > target.size { return :blocked(:no_such_gap) }
-  if selected(source).any(item => item.is_locked) { return :blocked(:selected_item_is_locked) }
+  if selected(source).any(item => item.is_locked()) { return :blocked(:selected_item_is_locked) }
 
   repinned(
     source,
@@ -307,9 +308,9 @@ fn model_transfer_pinned(source: [Item], target: [Item], gap: Int) -> Pinned {
 }
 
 // Returns the outcome for gap 0.
-fn check_pinned_transfers(source_rows: [Row], target_rows: [Row]) -> Pinned {
-  source = items_of_rows(source_rows)
-  target = items_of_rows(target_rows.map(row => Row { ..row, is_selected: false }), source.size)
+fn check_pinned_transfers(source_kinds: [Kind], target_kinds: [Kind]) -> Pinned {
+  source = items_of(source_kinds)
+  target = items_of(target_kinds, source.size).map(item => Item { ..item, is_selected: false })
   for gap in -1..=target.size + 1 {
     outcome = reorder.transfer_pinned(
       source,
@@ -326,41 +327,45 @@ fn check_pinned_transfers(source_rows: [Row], target_rows: [Row]) -> Pinned {
 
 // The pins of a long random list seldom all fit. So this loosens the one that's blamed, and checks
 // again, until the rest do.
-fn check_until_pins_fit(source_rows: [Row], target_rows: [Row], check: fn([Row], [Row]) -> Pinned) {
-  var source = made_movable(source_rows), target = made_movable(target_rows)
+fn check_until_pins_fit(
+  source_kinds: [Kind],
+  target_kinds: [Kind],
+  check: fn([Kind], [Kind]) -> Pinned,
+) {
+  var source = made_movable(source_kinds), target = made_movable(target_kinds)
   while check(source, target) is :blocked(:no_room_for_pin(pin)) {
     match pin {
-      :source(at) => source[at].hold = :loosely_locked
-      :target(at) => target[at].hold = :loosely_locked
+      :source(at) => source[at] = :locked
+      :target(at) => target[at] = :locked
     }
   }
 }
 
 test "every pinned transfer between short lists matches the model" {
-  targets = lists_of(all_rows.filter(row => not row.is_selected), 3)
-  for source in lists_of(all_rows, 3) {
+  targets = small_lists(3, Kind.all.filter(kind => not kind.is_selected))
+  for source in small_lists(3, Kind.all) {
     for target in targets { _ = check_pinned_transfers(source, target) }
   }
 }
 
 test "every pinned transfer between longer lists matches the model" (
-  source: List<Row>,
-  target: List<Row>,
+  source: List<Kind>,
+  target: List<Kind>,
 ) {
   check_until_pins_fit(source, target, check_pinned_transfers)
 }
 
 fn model_swap_pinned(source: [Item], target: [Item]) -> Pinned {
-  if selected(source + target).any(item => item.is_locked) {
+  if selected(source + target).any(item => item.is_locked()) {
     return :blocked(:selected_item_is_locked)
   }
 
   repinned(source, target, model_swap_between(unpinned(source), unpinned(target)))
 }
 
-fn check_pinned_swap(source_rows: [Row], target_rows: [Row]) -> Pinned {
-  source = items_of_rows(source_rows)
-  target = items_of_rows(target_rows, source.size)
+fn check_pinned_swap(source_kinds: [Kind], target_kinds: [Kind]) -> Pinned {
+  source = items_of(source_kinds)
+  target = items_of(target_kinds, source.size)
   outcome = reorder.swap_between_pinned(
     source,
     target,
@@ -372,12 +377,16 @@ fn check_pinned_swap(source_rows: [Row], target_rows: [Row]) -> Pinned {
 }
 
 test "every pinned swap between short lists matches the model" {
-  lists = each(lists_of(all_rows, 3), lists_of(movable_rows, 4))
+  movable = Kind.all.filter(kind => not kind.is_selected or kind.hold == :unlocked)
+  lists = each(small_lists(3, Kind.all), small_lists(4, movable))
   for source in lists {
     for target in lists { _ = check_pinned_swap(source, target) }
   }
 }
 
-test "a pinned swap between longer lists matches the model" (source: List<Row>, target: List<Row>) {
+test "a pinned swap between longer lists matches the model" (
+  source: List<Kind>,
+  target: List<Kind>,
+) {
   check_until_pins_fit(source, target, check_pinned_swap)
 }

@@ -1,4 +1,4 @@
-import reorder { Blocked, Exchanged, Hold, Outcome, PinnedBlocked, Side }
+import reorder { Blocked, Exchanged, Outcome, PinnedBlocked, Side }
 import ./items { Item, Kind, Movable, items_of, small_lists }
 import ./pictures { describe_both, draw, hold_of, is_locked, is_selected }
 
@@ -118,10 +118,6 @@ test "a swap blames the first pin that can't be kept, if there's no other reason
   expect swapped("ab12", "%3") == :unchanged(:nothing_selected)
 }
 
-fn loose_hold(item: Item) -> Hold {
-  if item.is_locked { :loosely_locked } else { :unlocked }
-}
-
 fn agree(pinned: Outcome<Exchanged<Item>, PinnedBlocked>, plain: Outcome<Exchanged<Item>>) -> Bool {
   match pinned {
     :moved(moved) => plain == :moved(moved)
@@ -135,20 +131,14 @@ fn check_without_pins(source_kinds: [Kind], target_kinds: [Kind]) {
   target = items_of(target_kinds, source.size)
   for gap in -1..=target.size + 1 {
     expect agree(
-      reorder.transfer_pinned(
-        source,
-        (_, x) => x.is_selected,
-        (_, x) => loose_hold(x),
-        target,
-        gap,
-      ),
-      reorder.transfer(source, (_, x) => x.is_selected, (_, x) => x.is_locked, target, gap),
+      reorder.transfer_pinned(source, (_, x) => x.is_selected, (_, x) => x.hold, target, gap),
+      reorder.transfer(source, (_, x) => x.is_selected, (_, x) => x.is_locked(), target, gap),
     )
   }
 
   expect agree(
-    reorder.swap_between_pinned(source, target, (_, x) => x.is_selected, (_, x) => loose_hold(x)),
-    reorder.swap_between(source, target, (_, x) => x.is_selected, (_, x) => x.is_locked),
+    reorder.swap_between_pinned(source, target, (_, x) => x.is_selected, (_, x) => x.hold),
+    reorder.swap_between(source, target, (_, x) => x.is_selected, (_, x) => x.is_locked()),
   )
 }
 

@@ -84,7 +84,7 @@ test "a lock isn't in the way at an index where the selection has no room" {
 }
 
 fn move_items(items: [Item], wanted: Move) -> Outcome<Reordered<Item>> {
-  reorder.move(items, (_, item) => item.is_selected, (_, item) => item.is_locked, wanted)
+  reorder.move(items, (_, item) => item.is_selected, (_, item) => item.is_locked(), wanted)
 }
 
 // The selection starts at the index, or else has no room and goes where a move to the end puts it.
@@ -94,7 +94,7 @@ fn check_rules(kinds: [Kind]) {
   for index in 0..=items.size {
     outcome = move_items(items, :to_index(index))
     has_room =
-      items[index..].count(item => not item.is_locked) >= items.count(item => item.is_selected)
+      items[index..].count(item => not item.is_locked()) >= items.count(item => item.is_selected)
     if not has_room {
       expect outcome == match move_items(items, :to_end) {
         :blocked(:locks_in_the_way) => :unchanged(:already_there)
@@ -102,7 +102,7 @@ fn check_rules(kinds: [Kind]) {
       }
     }
 
-    if outcome is :blocked(:locks_in_the_way) { expect has_room and items[index].is_locked }
+    if outcome is :blocked(:locks_in_the_way) { expect has_room and items[index].is_locked() }
     if outcome is :unchanged(:already_there) {
       expect (items.find_where(item => item.is_selected) == index) == has_room
     }
