@@ -3,6 +3,7 @@
 // The claims about results leave out tests that have side effects, so each outcome is also compared
 // with the one for pure tests.
 import reorder { Place }
+import ./calls
 import ./items { Item, Kind, Movable, all_moves, items_of, made_movable, small_lists }
 
 // The questions that one test was asked. A position is counted through both lists, like an id.
@@ -24,9 +25,7 @@ fn check_moves(kinds: [Kind]) {
       (at, item) => locked.answer(at, item, item.is_locked()),
       wanted,
     )
-    if_pure =
-      reorder.move(items, (_, item) => item.is_selected, (_, item) => item.is_locked(), wanted)
-    expect outcome == if_pure
+    expect outcome == calls.move(items, wanted)
   }
 }
 
@@ -39,13 +38,7 @@ fn check_swap_within(kinds: [Kind], partners: [Bool]) {
     (at, item) => partner.answer(at, item, partners[at]),
     (at, item) => locked.answer(at, item, item.is_locked()),
   )
-  if_pure = reorder.swap_within(
-    items,
-    (_, item) => item.is_selected,
-    (at, _) => partners[at],
-    (_, item) => item.is_locked(),
-  )
-  expect outcome == if_pure
+  expect outcome == calls.swap_within(items, items.filter(item => partners[item.id]))
 }
 
 fn check_transfers(source_kinds: [Kind], target_kinds: [Kind]) {
@@ -60,14 +53,7 @@ fn check_transfers(source_kinds: [Kind], target_kinds: [Kind]) {
       target,
       gap,
     )
-    if_pure = reorder.transfer(
-      source,
-      (_, item) => item.is_selected,
-      (_, item) => item.is_locked(),
-      target,
-      gap,
-    )
-    expect outcome == if_pure
+    expect outcome == calls.transfer(source, target, gap)
 
     // These tests are only about the source.
     expect (selected.positions + locked.positions).all(at => at < source.size)
@@ -97,13 +83,7 @@ fn check_swap_between(source_kinds: [Kind], target_kinds: [Kind]) {
     (place, item) => selected.answer(joined_index(place, source.size), item, item.is_selected),
     (place, item) => locked.answer(joined_index(place, source.size), item, item.is_locked()),
   )
-  if_pure = reorder.swap_between(
-    source,
-    target,
-    (_, item) => item.is_selected,
-    (_, item) => item.is_locked(),
-  )
-  expect outcome == if_pure
+  expect outcome == calls.swap_between(source, target)
 }
 
 test "a move asks about each item at most once" {
@@ -152,14 +132,7 @@ fn check_pinned_transfers(source_kinds: [Kind], target_kinds: [Kind]) {
       target,
       gap,
     )
-    if_pure = reorder.transfer_pinned(
-      source,
-      (_, item) => item.is_selected,
-      (_, item) => item.hold,
-      target,
-      gap,
-    )
-    expect outcome == if_pure
+    expect outcome == calls.transfer_pinned(source, target, gap)
     expect selected.positions.all(at => at < source.size)
   }
 }
@@ -174,13 +147,7 @@ fn check_pinned_swap(source_kinds: [Kind], target_kinds: [Kind]) {
     (place, item) => selected.answer(joined_index(place, source.size), item, item.is_selected),
     (place, item) => held.answer(joined_index(place, source.size), item, item.hold),
   )
-  if_pure = reorder.swap_between_pinned(
-    source,
-    target,
-    (_, item) => item.is_selected,
-    (_, item) => item.hold,
-  )
-  expect outcome == if_pure
+  expect outcome == calls.swap_between_pinned(source, target)
 }
 
 test "a pinned move asks about each item at most once" {

@@ -1,6 +1,7 @@
 // Compares the package with a slow, plain model, which shuffles the items themselves as a person
 // would. The model calls nothing of the package's.
-import reorder { Exchanged, Move, Outcome, PinnedBlocked, Place, Reordered, Side }
+import reorder { Exchanged, Move, Place, Reordered, Side }
+import ./calls { Between, Pinned, Within }
 import ./items { Item, Kind, Movable, all_moves, items_of, made_movable, small_lists }
 
 fn selected(items: [Item]) -> List<Item> { items.filter(item => item.is_selected) }
@@ -57,7 +58,7 @@ fn reordered(items: [Item], moved: [Item]) -> Reordered<Item> {
   }
 }
 
-fn model_move(items: [Item], wanted: Move) -> Outcome<Reordered<Item>> {
+fn model_move(items: [Item], wanted: Move) -> Within {
   if wanted is :drop(gap) and (gap < 0 or gap > items.size) { return :blocked(:no_such_gap) }
   if wanted is :to_index(index) and index < 0 { return :blocked(:no_such_gap) }
   if selected(items).any(item => item.is_locked()) { return :blocked(:selected_item_is_locked) }
@@ -90,9 +91,7 @@ fn model_move(items: [Item], wanted: Move) -> Outcome<Reordered<Item>> {
 fn check_moves(kinds: [Kind]) {
   items = items_of(kinds)
   for wanted in all_moves(items.size) {
-    outcome =
-      reorder.move(items, (_, item) => item.is_selected, (_, item) => item.is_locked(), wanted)
-    expect outcome == model_move(items, wanted)
+    expect calls.move(items, wanted) == model_move(items, wanted)
   }
 }
 
@@ -129,7 +128,7 @@ fn place_in(source: [Item], target: [Item], item: Item) -> Place {
   :target(target.find(item) else panic("the model lost an item"))
 }
 
-fn model_transfer(source: [Item], target: [Item], gap: Int) -> Outcome<Exchanged<Item>> {
+fn model_transfer(source: [Item], target: [Item], gap: Int) -> Between {
   if gap < 0 or gap > target.size { return :blocked(:no_such_gap) }
   if selected(source).any(item => item.is_locked()) { return :blocked(:selected_item_is_locked) }
   if selected(source).is_empty() { return :unchanged(:nothing_selected) }
@@ -142,14 +141,7 @@ fn check_transfers(kinds: [Kind], target_size: Int) {
   source = items_of(kinds)
   target = items_of(List.filled(target_size, Kind.plain), source.size)
   for gap in -1..=target_size + 1 {
-    outcome = reorder.transfer(
-      source,
-      (_, item) => item.is_selected,
-      (_, item) => item.is_locked(),
-      target,
-      gap,
-    )
-    expect outcome == model_transfer(source, target, gap)
+    expect calls.transfer(source, target, gap) == model_transfer(source, target, gap)
   }
 }
 
@@ -178,7 +170,7 @@ fn replaced(items: [Item], leaving: [Item], arriving: [Item]) -> List<Item> {
   items.flat_map(item => by_id.get(item.id) else [item])
 }
 
-fn model_swap_between(source: [Item], target: [Item]) -> Outcome<Exchanged<Item>> {
+fn model_swap_between(source: [Item], target: [Item]) -> Between {
   ours = selected(source)
   theirs = selected(target)
   if (ours + theirs).any(item => item.is_locked()) { return :blocked(:selected_item_is_locked) }
@@ -191,13 +183,7 @@ fn model_swap_between(source: [Item], target: [Item]) -> Outcome<Exchanged<Item>
 fn check_swap_between(source_kinds: [Kind], target_kinds: [Kind]) {
   source = items_of(source_kinds)
   target = items_of(target_kinds, source.size)
-  outcome = reorder.swap_between(
-    source,
-    target,
-    (_, item) => item.is_selected,
-    (_, item) => item.is_locked(),
-  )
-  expect outcome == model_swap_between(source, target)
+  expect calls.swap_between(source, target) == model_swap_between(source, target)
 }
 
 test "every swap between short lists matches the model" {
@@ -214,7 +200,7 @@ test "a swap between longer lists matches the model" (
   check_swap_between(source.map(kind => kind), target.map(kind => kind))
 }
 
-fn model_swap_within(items: [Item], theirs: [Item]) -> Outcome<Reordered<Item>> {
+fn model_swap_within(items: [Item], theirs: [Item]) -> Within {
   ours = selected(items)
   if (ours + theirs).any(item => item.is_locked()) { return :blocked(:selected_item_is_locked) }
   if ours.any(item => theirs.has(item)) { return :blocked(:selections_overlap) }
@@ -228,13 +214,7 @@ fn model_swap_within(items: [Item], theirs: [Item]) -> Outcome<Reordered<Item>> 
 }
 
 fn check_swap_within(items: [Item], partners: [Item]) {
-  outcome = reorder.swap_within(
-    items,
-    (_, item) => item.is_selected,
-    (_, item) => partners.has(item),
-    (_, item) => item.is_locked(),
-  )
-  expect outcome == model_swap_within(items, partners)
+  expect calls.swap_within(items, partners) == model_swap_within(items, partners)
 }
 
 test "every swap within a short list matches the model" {
@@ -250,8 +230,6 @@ test "a swap within a longer list matches the model" (rows: List<(Movable, Bool)
   items = items_of(rows.map(row => row.0))
   check_swap_within(items, items.filter(item => rows[item.id] == (:plain, true)))
 }
-
-type Pinned = Outcome<Exchanged<Item>, PinnedBlocked>
 
 fn unpinned(items: [Item]) -> List<Item> {
   items.filter(item => item.hold is :unlocked | :loosely_locked)
@@ -276,7 +254,7 @@ fn with_pins_restored(items: [Item], free: [Item]) -> List<Item> {
 }
 
 // Given what the plain move does to the lists without their pins, puts the pins back.
-fn repinned(source: [Item], target: [Item], plain: Outcome<Exchanged<Item>>) -> Pinned {
+fn repinned(source: [Item], target: [Item], plain: Between) -> Pinned {
   match plain {
     :moved(free) => {
       (new_source, new_target) = (
@@ -312,14 +290,7 @@ fn check_pinned_transfers(source_kinds: [Kind], target_kinds: [Kind]) -> Pinned 
   source = items_of(source_kinds)
   target = items_of(target_kinds, source.size).map(item => Item { ..item, is_selected: false })
   for gap in -1..=target.size + 1 {
-    outcome = reorder.transfer_pinned(
-      source,
-      (_, item) => item.is_selected,
-      (_, item) => item.hold,
-      target,
-      gap,
-    )
-    expect outcome == model_transfer_pinned(source, target, gap)
+    expect calls.transfer_pinned(source, target, gap) == model_transfer_pinned(source, target, gap)
   }
 
   model_transfer_pinned(source, target, 0)
@@ -366,12 +337,7 @@ fn model_swap_pinned(source: [Item], target: [Item]) -> Pinned {
 fn check_pinned_swap(source_kinds: [Kind], target_kinds: [Kind]) -> Pinned {
   source = items_of(source_kinds)
   target = items_of(target_kinds, source.size)
-  outcome = reorder.swap_between_pinned(
-    source,
-    target,
-    (_, item) => item.is_selected,
-    (_, item) => item.hold,
-  )
+  outcome = calls.swap_between_pinned(source, target)
   expect outcome == model_swap_pinned(source, target)
   outcome
 }

@@ -1,10 +1,5 @@
 import reorder { Move }
-import ./pictures { describe, is_locked, is_selected }
-
-fn moved(picture: Str, wanted: Move) -> Text {
-  items = picture.char_list()
-  describe(reorder.move(items, (_, c) => is_selected(c), (_, c) => is_locked(c), wanted))
-}
+import ./pictures { moved }
 
 test "a nudge takes each selected item past one other" {
   expect moved("abCDeFg", :nudge_up) == "aCDbFeg"

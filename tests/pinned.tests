@@ -1,33 +1,21 @@
-import reorder { Blocked, Exchanged, Outcome, PinnedBlocked, Side }
-import ./items { Item, Kind, Movable, items_of, small_lists }
-import ./pictures { describe_both, draw, hold_of, is_locked, is_selected }
-
-type Pinned = Outcome<Exchanged<Char>, PinnedBlocked>
-
-fn lists(outcome: Pinned) -> Text {
-  :moved(moved) = outcome else return "nothing moved"
-  "{draw(moved.source.items)}/{draw(moved.target.items)}"
-}
+import reorder { Blocked, Exchanged, Side }
+import ./calls { Between, Pinned }
+import ./items { Kind, Movable, items_of, small_lists }
+import ./pictures { describe_both, items_in }
 
 fn transferred(source: Str, target: Str, gap: Int) -> Pinned {
-  reorder.transfer_pinned(
-    source.char_list(),
-    (_, c) => is_selected(c),
-    (_, c) => hold_of(c),
-    target.char_list(),
-    gap,
-  )
+  calls.transfer_pinned(items_in(source), items_in(target), gap)
 }
 
 test "a pinned transfer keeps the pins of both lists, and maps every item" {
   expect transferred("aB1cDe", "x2yz", 1) == :moved(Exchanged {
     source: Side {
-      items: "ac1e".char_list(),
+      items: items_in("ac1e"),
       selection: [],
       new_place: [:source(0), :target(2), :source(2), :source(1), :target(3), :source(3)],
     },
     target: Side {
-      items: "x2BDyz".char_list(),
+      items: items_in("x2BDyz"),
       selection: [2, 3],
       new_place: [:target(0), :target(1), :target(4), :target(5)],
     },
@@ -35,13 +23,7 @@ test "a pinned transfer keeps the pins of both lists, and maps every item" {
 }
 
 test "a plain transfer of the same lists shifts their locked items" {
-  outcome = reorder.transfer(
-    "aB1cDe".char_list(),
-    (_, c) => is_selected(c),
-    (_, c) => is_locked(c),
-    "x2yz".char_list(),
-    1,
-  )
+  outcome = calls.transfer(items_in("aB1cDe"), items_in("x2yz"), 1)
   expect describe_both(outcome) == "a1ce/xBD2yz"
 }
 
@@ -57,18 +39,18 @@ test "the plain calls' reasons don't include pins" {
 }
 
 test "a selection that's sent to an end lands inside the pins there" {
-  expect lists(transferred("1aBc$", "2x%", 0)) == "1ac$/2Bx%"
-  expect lists(transferred("1aBc$", "2x%", 3)) == "1ac$/2xB%"
-  expect lists(transferred("1AB$", "", 0)) == "1$/AB"
+  expect describe_both(transferred("1aBc$", "2x%", 0)) == "1ac$/2Bx%"
+  expect describe_both(transferred("1aBc$", "2x%", 3)) == "1ac$/2xB%"
+  expect describe_both(transferred("1AB$", "", 0)) == "1$/AB"
 }
 
 test "loosely locked items shift, and flow around the pins" {
-  expect lists(transferred("A*1bc", "+2x", 0)) == "*b1c/A2+x"
-  expect lists(transferred("A*bc", "+x", 0)) == "*bc/A+x"
+  expect describe_both(transferred("A*1bc", "+2x", 0)) == "*b1c/A2+x"
+  expect describe_both(transferred("A*bc", "+x", 0)) == "*bc/A+x"
 }
 
 test "a list that shrinks may have no room for a pin" {
-  expect lists(transferred("Ab1c", "x", 0)) == "bc1/Ax"
+  expect describe_both(transferred("Ab1c", "x", 0)) == "bc1/Ax"
   expect transferred("AB1c", "x", 0) == :blocked(:no_room_for_pin(:source(2)))
   expect transferred("A1$", "x", 0) == :blocked(:no_room_for_pin(:source(2)))
   expect transferred("$A", "x", 0) == :blocked(:no_room_for_pin(:source(0)))
@@ -87,23 +69,18 @@ test "a transfer blames the first pin that can't be kept, if there's no other re
 }
 
 fn swapped(source: Str, target: Str) -> Pinned {
-  reorder.swap_between_pinned(
-    source.char_list(),
-    target.char_list(),
-    (_, c) => is_selected(c),
-    (_, c) => hold_of(c),
-  )
+  calls.swap_between_pinned(items_in(source), items_in(target))
 }
 
 test "a pinned swap keeps the pins of both lists, and maps every item" {
   expect swapped("A1bc$", "X2YZw%") == :moved(Exchanged {
     source: Side {
-      items: "X1YZbc$".char_list(),
+      items: items_in("X1YZbc$"),
       selection: [0, 2, 3],
       new_place: [:target(0), :source(1), :source(4), :source(5), :source(6)],
     },
     target: Side {
-      items: "A2w%".char_list(),
+      items: items_in("A2w%"),
       selection: [0],
       new_place: [:source(0), :target(1), :source(2), :source(3), :target(2), :target(3)],
     },
@@ -118,7 +95,7 @@ test "a swap blames the first pin that can't be kept, if there's no other reason
   expect swapped("ab12", "%3") == :unchanged(:nothing_selected)
 }
 
-fn agree(pinned: Outcome<Exchanged<Item>, PinnedBlocked>, plain: Outcome<Exchanged<Item>>) -> Bool {
+fn agree(pinned: Pinned, plain: Between) -> Bool {
   match pinned {
     :moved(moved) => plain == :moved(moved)
     :unchanged(why) => plain == :unchanged(why)
@@ -130,16 +107,10 @@ fn check_without_pins(source_kinds: [Kind], target_kinds: [Kind]) {
   source = items_of(source_kinds)
   target = items_of(target_kinds, source.size)
   for gap in -1..=target.size + 1 {
-    expect agree(
-      reorder.transfer_pinned(source, (_, x) => x.is_selected, (_, x) => x.hold, target, gap),
-      reorder.transfer(source, (_, x) => x.is_selected, (_, x) => x.is_locked(), target, gap),
-    )
+    expect agree(calls.transfer_pinned(source, target, gap), calls.transfer(source, target, gap))
   }
 
-  expect agree(
-    reorder.swap_between_pinned(source, target, (_, x) => x.is_selected, (_, x) => x.hold),
-    reorder.swap_between(source, target, (_, x) => x.is_selected, (_, x) => x.is_locked()),
-  )
+  expect agree(calls.swap_between_pinned(source, target), calls.swap_between(source, target))
 }
 
 test "with nothing pinned, short lists get the plain move's answer" {

@@ -1,15 +1,10 @@
 import reorder { Exchanged, Side }
-import ./pictures { describe, describe_both, is_locked, is_selected }
+import ./calls
+import ./items { Item }
+import ./pictures { describe, describe_both, items_in }
 
 fn swapped_between(source: Str, target: Str) -> Text {
-  describe_both(
-    reorder.swap_between(
-      source.char_list(),
-      target.char_list(),
-      (_, c) => is_selected(c),
-      (_, c) => is_locked(c),
-    )
-  )
+  describe_both(calls.swap_between(items_in(source), items_in(target)))
 }
 
 test "selections of one size trade places between lists, and nothing else moves" {
@@ -45,14 +40,8 @@ test "the tests of a swap are told which list an item is in" {
 
 // `selected` and `partners` list the items on each side of the swap.
 fn swapped_within(picture: Str, selected: Str, partners: Str) -> Text {
-  describe(
-    reorder.swap_within(
-      picture.char_list(),
-      (_, c) => selected.contains("{c}"),
-      (_, c) => partners.contains("{c}"),
-      (_, c) => is_locked(c),
-    )
-  )
+  list = items_in(picture).map(item => Item { ..item, is_selected: selected.has(u8(item.id)) })
+  describe(calls.swap_within(list, list.filter(item => partners.has(u8(item.id)))))
 }
 
 test "selections of one size trade places within a list, and nothing else moves" {

@@ -1,16 +1,9 @@
 import reorder { Exchanged, Side }
-import ./pictures { describe_both, is_locked, is_selected }
+import ./calls
+import ./pictures { describe_both, items_in }
 
 fn transferred(source: Str, target: Str, gap: Int) -> Text {
-  describe_both(
-    reorder.transfer(
-      source.char_list(),
-      (_, c) => is_selected(c),
-      (_, c) => is_locked(c),
-      target.char_list(),
-      gap,
-    )
-  )
+  describe_both(calls.transfer(items_in(source), items_in(target), gap))
 }
 
 test "the selection lands in the gap, in order" {
