@@ -86,6 +86,24 @@ fn check_swap_between(source_kinds: [Kind], target_kinds: [Kind]) {
   expect outcome == calls.swap_between(source, target)
 }
 
+test "each test is asked about each item once" {
+  var asked_selected = List<Int>(), asked_locked = List<Int>()
+  _ = reorder.move(
+    [7, 8, 9],
+    (at, _) => {
+      asked_selected.push(at)
+      at == 1
+    },
+    (at, _) => {
+      asked_locked.push(at)
+      at == 0
+    },
+    :nudge_up,
+  )
+
+  expect asked_selected == [0, 1, 2] and asked_locked == [0, 1, 2]
+}
+
 test "a move asks about each item at most once" {
   for kinds in small_lists(4) { check_moves(kinds) }
 }

@@ -1,10 +1,6 @@
 // Calls each of the package's functions with closures that just read the items.
-import reorder { Exchanged, Move, Outcome, PinnedBlocked, Reordered }
-import ./items { Item }
-
-pub type Within = Outcome<Reordered<Item>>
-pub type Between = Outcome<Exchanged<Item>>
-pub type Pinned = Outcome<Exchanged<Item>, PinnedBlocked>
+import reorder { Move }
+import ./items { Between, Item, Pinned, Within }
 
 pub fn move(items: [Item], wanted: Move) -> Within {
   reorder.move(items, (_, item) => item.is_selected, (_, item) => item.is_locked(), wanted)

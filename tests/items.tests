@@ -1,10 +1,15 @@
 // The items that the tests move, and the lists and moves for tests that try every small case.
-import reorder { Hold, Move }
+import reorder { Exchanged, Hold, Move, Outcome, PinnedBlocked, Reordered }
 
 // An item's id is unique, so that a test can search for where it went.
 pub data Item { id: Int, is_selected: Bool, hold: Hold }
 
 pub fn Item.is_locked(self) -> Bool { @hold != :unlocked }
+
+// What each kind of move returns for these items.
+pub type Within = Outcome<Reordered<Item>>
+pub type Between = Outcome<Exchanged<Item>>
+pub type Pinned = Outcome<Exchanged<Item>, PinnedBlocked>
 
 pub table Kind                 | is_selected: Bool | hold: Hold {
   plain                        | false             | :unlocked

@@ -1,8 +1,7 @@
-// Compares the package with a slow, plain model, which shuffles the items themselves as a person
-// would. The model calls nothing of the package's.
+// A slow, plain model of the package, which shuffles the items themselves as a person would. It
+// calls nothing of the package's. against_model.tests compares the two.
 import reorder { Exchanged, Move, Place, Reordered, Side }
-import ./calls { Between, Pinned, Within }
-import ./items { Item, Kind, Movable, all_moves, items_of, made_movable, small_lists }
+import ./items { Between, Item, Pinned, Within }
 
 fn selected(items: [Item]) -> List<Item> { items.filter(item => item.is_selected) }
 
@@ -58,7 +57,7 @@ fn reordered(items: [Item], moved: [Item]) -> Reordered<Item> {
   }
 }
 
-fn model_move(items: [Item], wanted: Move) -> Within {
+pub fn move(items: [Item], wanted: Move) -> Within {
   if wanted is :drop(gap) and (gap < 0 or gap > items.size) { return :blocked(:no_such_gap) }
   if wanted is :to_index(index) and index < 0 { return :blocked(:no_such_gap) }
   if selected(items).any(item => item.is_locked()) { return :blocked(:selected_item_is_locked) }
@@ -67,7 +66,7 @@ fn model_move(items: [Item], wanted: Move) -> Within {
   if wanted is :to_index(index) {
     room = items[min(index, items.size)..].count(item => not item.is_locked())
     if room < selected(items).size {
-      to_end = model_move(items, :to_end)
+      to_end = move(items, :to_end)
       return if to_end is :moved(_) { to_end } else { :unchanged(:already_there) }
     }
 
@@ -86,21 +85,6 @@ fn model_move(items: [Item], wanted: Move) -> Within {
   if wanted is :to_index(_) { return :unchanged(:already_there) }
   if moved_freely(items, wanted) != items { return :blocked(:locks_in_the_way) }
   :unchanged(:already_there)
-}
-
-fn check_moves(kinds: [Kind]) {
-  items = items_of(kinds)
-  for wanted in all_moves(items.size) {
-    expect calls.move(items, wanted) == model_move(items, wanted)
-  }
-}
-
-test "every move of every short list matches the model" {
-  for kinds in small_lists(6) { check_moves(kinds) }
-}
-
-test "every move of a longer list matches the model" (kinds: List<Movable>) {
-  check_moves(kinds.map(kind => kind))
 }
 
 fn exchanged(
@@ -128,34 +112,13 @@ fn place_in(source: [Item], target: [Item], item: Item) -> Place {
   :target(target.find(item) else panic("the model lost an item"))
 }
 
-fn model_transfer(source: [Item], target: [Item], gap: Int) -> Between {
+pub fn transfer(source: [Item], target: [Item], gap: Int) -> Between {
   if gap < 0 or gap > target.size { return :blocked(:no_such_gap) }
   if selected(source).any(item => item.is_locked()) { return :blocked(:selected_item_is_locked) }
   if selected(source).is_empty() { return :unchanged(:nothing_selected) }
 
   new_target = target[..gap] + selected(source) + target[gap..]
   :moved(exchanged(source, target, unselected(source), new_target))
-}
-
-fn check_transfers(kinds: [Kind], target_size: Int) {
-  source = items_of(kinds)
-  target = items_of(List.filled(target_size, Kind.plain), source.size)
-  for gap in -1..=target_size + 1 {
-    expect calls.transfer(source, target, gap) == model_transfer(source, target, gap)
-  }
-}
-
-test "every transfer between short lists matches the model" {
-  for kinds in small_lists(5) {
-    for target_size in 0..=3 { check_transfers(kinds, target_size) }
-  }
-}
-
-test "every transfer between longer lists matches the model" (
-  kinds: List<Movable>,
-  target_size: u8,
-) {
-  check_transfers(kinds.map(kind => kind), target_size % 32)
 }
 
 // Returns what takes the place of each item in `leaving`.
@@ -170,7 +133,7 @@ fn replaced(items: [Item], leaving: [Item], arriving: [Item]) -> List<Item> {
   items.flat_map(item => by_id.get(item.id) else [item])
 }
 
-fn model_swap_between(source: [Item], target: [Item]) -> Between {
+pub fn swap_between(source: [Item], target: [Item]) -> Between {
   ours = selected(source)
   theirs = selected(target)
   if (ours + theirs).any(item => item.is_locked()) { return :blocked(:selected_item_is_locked) }
@@ -180,27 +143,7 @@ fn model_swap_between(source: [Item], target: [Item]) -> Between {
   :moved(exchanged(source, target, replaced(source, ours, theirs), replaced(target, theirs, ours)))
 }
 
-fn check_swap_between(source_kinds: [Kind], target_kinds: [Kind]) {
-  source = items_of(source_kinds)
-  target = items_of(target_kinds, source.size)
-  expect calls.swap_between(source, target) == model_swap_between(source, target)
-}
-
-test "every swap between short lists matches the model" {
-  lists = small_lists(4)
-  for source in lists {
-    for target in lists { check_swap_between(source, target) }
-  }
-}
-
-test "a swap between longer lists matches the model" (
-  source: List<Movable>,
-  target: List<Movable>,
-) {
-  check_swap_between(source.map(kind => kind), target.map(kind => kind))
-}
-
-fn model_swap_within(items: [Item], theirs: [Item]) -> Within {
+pub fn swap_within(items: [Item], theirs: [Item]) -> Within {
   ours = selected(items)
   if (ours + theirs).any(item => item.is_locked()) { return :blocked(:selected_item_is_locked) }
   if ours.any(item => theirs.has(item)) { return :blocked(:selections_overlap) }
@@ -211,24 +154,6 @@ fn model_swap_within(items: [Item], theirs: [Item]) -> Within {
   for_theirs = replacements(theirs, ours)
   moved = items.flat_map(item => for_ours.get(item.id) else for_theirs.get(item.id) else [item])
   :moved(reordered(items, with_locks_restored(items, moved)))
-}
-
-fn check_swap_within(items: [Item], partners: [Item]) {
-  expect calls.swap_within(items, partners) == model_swap_within(items, partners)
-}
-
-test "every swap within a short list matches the model" {
-  for kinds in small_lists(5) {
-    items = items_of(kinds)
-    for subset in 0..(1 << items.size) {
-      check_swap_within(items, items.filter(item => ((subset >> item.id) & 1) == 1))
-    }
-  }
-}
-
-test "a swap within a longer list matches the model" (rows: List<(Movable, Bool)>) {
-  items = items_of(rows.map(row => row.0))
-  check_swap_within(items, items.filter(item => rows[item.id] == (:plain, true)))
 }
 
 fn unpinned(items: [Item]) -> List<Item> {
@@ -274,85 +199,21 @@ fn repinned(source: [Item], target: [Item], plain: Between) -> Pinned {
   }
 }
 
-fn model_transfer_pinned(source: [Item], target: [Item], gap: Int) -> Pinned {
+pub fn transfer_pinned(source: [Item], target: [Item], gap: Int) -> Pinned {
   if gap < 0 or gap > target.size { return :blocked(:no_such_gap) }
   if selected(source).any(item => item.is_locked()) { return :blocked(:selected_item_is_locked) }
 
   repinned(
     source,
     target,
-    model_transfer(unpinned(source), unpinned(target), unpinned(target[..gap]).size),
+    transfer(unpinned(source), unpinned(target), unpinned(target[..gap]).size),
   )
 }
 
-// Returns the outcome for gap 0.
-fn check_pinned_transfers(source_kinds: [Kind], target_kinds: [Kind]) -> Pinned {
-  source = items_of(source_kinds)
-  target = items_of(target_kinds, source.size).map(item => Item { ..item, is_selected: false })
-  for gap in -1..=target.size + 1 {
-    expect calls.transfer_pinned(source, target, gap) == model_transfer_pinned(source, target, gap)
-  }
-
-  model_transfer_pinned(source, target, 0)
-}
-
-// The pins of a long random list seldom all fit. So this loosens the one that's blamed, and checks
-// again, until the rest do.
-fn check_until_pins_fit(
-  source_kinds: [Kind],
-  target_kinds: [Kind],
-  check: fn([Kind], [Kind]) -> Pinned,
-) {
-  var source = made_movable(source_kinds), target = made_movable(target_kinds)
-  while check(source, target) is :blocked(:no_room_for_pin(pin)) {
-    match pin {
-      :source(at) => source[at] = :locked
-      :target(at) => target[at] = :locked
-    }
-  }
-}
-
-test "every pinned transfer between short lists matches the model" {
-  targets = small_lists(3, Kind.all.filter(kind => not kind.is_selected))
-  for source in small_lists(3, Kind.all) {
-    for target in targets { _ = check_pinned_transfers(source, target) }
-  }
-}
-
-test "every pinned transfer between longer lists matches the model" (
-  source: List<Kind>,
-  target: List<Kind>,
-) {
-  check_until_pins_fit(source, target, check_pinned_transfers)
-}
-
-fn model_swap_pinned(source: [Item], target: [Item]) -> Pinned {
+pub fn swap_between_pinned(source: [Item], target: [Item]) -> Pinned {
   if selected(source + target).any(item => item.is_locked()) {
     return :blocked(:selected_item_is_locked)
   }
 
-  repinned(source, target, model_swap_between(unpinned(source), unpinned(target)))
-}
-
-fn check_pinned_swap(source_kinds: [Kind], target_kinds: [Kind]) -> Pinned {
-  source = items_of(source_kinds)
-  target = items_of(target_kinds, source.size)
-  outcome = calls.swap_between_pinned(source, target)
-  expect outcome == model_swap_pinned(source, target)
-  outcome
-}
-
-test "every pinned swap between short lists matches the model" {
-  movable = Kind.all.filter(kind => not kind.is_selected or kind.hold == :unlocked)
-  lists = each(small_lists(3, Kind.all), small_lists(4, movable))
-  for source in lists {
-    for target in lists { _ = check_pinned_swap(source, target) }
-  }
-}
-
-test "a pinned swap between longer lists matches the model" (
-  source: List<Kind>,
-  target: List<Kind>,
-) {
-  check_until_pins_fit(source, target, check_pinned_swap)
+  repinned(source, target, swap_between(unpinned(source), unpinned(target)))
 }

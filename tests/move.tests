@@ -89,21 +89,3 @@ test "the moves in the README" {
   expect moves.map(wanted => moved("aB1cDe", wanted))
     == ["Ba1Dce", "ac1BeD", "BD1ace", "ac1eBD", "aB1Dce", "ac1BDe", "ac1BDe"]
 }
-
-test "each test is asked about each item once" {
-  var asked_selected = List<Int>(), asked_locked = List<Int>()
-  _ = reorder.move(
-    [7, 8, 9],
-    (at, _) => {
-      asked_selected.push(at)
-      at == 1
-    },
-    (at, _) => {
-      asked_locked.push(at)
-      at == 0
-    },
-    :nudge_up,
-  )
-
-  expect asked_selected == [0, 1, 2] and asked_locked == [0, 1, 2]
-}

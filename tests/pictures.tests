@@ -2,8 +2,8 @@
 // digit is locked, and "!" is both. In a pinned move, a digit or "!" is pinned to the start, "$"
 // and "%" are pinned to the end, and "*" and "+" are loosely locked.
 import reorder { Exchanged, Hold, Move, Outcome, Reordered }
-import ./calls { Within }
-import ./items { Item }
+import ./calls
+import ./items { Item, Within }
 
 // Each item's id is its character.
 pub fn items_in(picture: Str) -> List<Item> {

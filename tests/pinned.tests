@@ -1,6 +1,6 @@
 import reorder { Blocked, Exchanged, Side }
-import ./calls { Between, Pinned }
-import ./items { Kind, Movable, items_of, small_lists }
+import ./calls
+import ./items { Between, Kind, Movable, Pinned, items_of, small_lists }
 import ./pictures { describe_both, items_in }
 
 fn transferred(source: Str, target: Str, gap: Int) -> Pinned {
