@@ -1,5 +1,6 @@
 import reorder { Move }
-import ./pictures { moved }
+import ./calls
+import ./pictures { items_in, made, moved }
 
 test "a nudge takes each selected item past one other" {
   expect moved("abCDeFg", :nudge_up) == "aCDbFeg"
@@ -9,6 +10,10 @@ test "a nudge takes each selected item past one other" {
 test "a nudge hops over locked items" {
   expect moved("a12B", :nudge_up) == "B12a"
   expect moved("A1Bc", :nudge_down) == "c1AB"
+}
+
+test "a nudge over several locks maps each of them to itself" {
+  expect calls.move(items_in("aB12c"), :nudge_down) == made("ac12B", [4], [0, 4, 2, 3, 1])
 }
 
 test "when part of a selection is at the end already, a nudge moves the rest" {
@@ -51,6 +56,14 @@ test "items flow around the locked ones" {
 
   // A has to come between b and c, and only the position before the lock is between them.
   expect moved("Ab1c", :drop(3)) == "bA1c"
+}
+
+test "a gathered selection can still have a lock inside it" {
+  expect calls.move(items_in("A1b2C"), :gather) == made("A1C2b", [0, 2], [0, 1, 4, 3, 2])
+}
+
+test "a drop just before a lock can land after it" {
+  expect calls.move(items_in("a1bC"), :drop(1)) == made("a1Cb", [2], [0, 1, 3, 2])
 }
 
 test "a move that changes nothing says so" {

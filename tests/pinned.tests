@@ -87,6 +87,21 @@ test "a pinned swap keeps the pins of both lists, and maps every item" {
   })
 }
 
+test "in a pinned swap, loosely locked items shift and the pins don't" {
+  expect swapped("*A1b", "XY+%") == :moved(Exchanged {
+    source: Side {
+      items: items_in("*X1Yb"),
+      selection: [1, 3],
+      new_place: [:source(0), :target(0), :source(2), :source(4)],
+    },
+    target: Side {
+      items: items_in("A+%"),
+      selection: [0],
+      new_place: [:source(1), :source(3), :target(1), :target(2)],
+    },
+  })
+}
+
 test "a swap blames the first pin that can't be kept, if there's no other reason" {
   expect swapped("A", "XY2") == :blocked(:no_room_for_pin(:target(2)))
   expect swapped("A$1", "XY2") == :blocked(:no_room_for_pin(:source(2)))

@@ -1,7 +1,7 @@
 import reorder { Exchanged, Side }
 import ./calls
 import ./items { Item }
-import ./pictures { describe, describe_both, items_in }
+import ./pictures { describe, describe_both, items_in, made }
 
 fn swapped_between(source: Str, target: Str) -> Text {
   describe_both(calls.swap_between(items_in(source), items_in(target)))
@@ -15,6 +15,21 @@ test "a larger selection's extra items follow the last one that got a place" {
   expect swapped_between("aBc", "XwY") == "aXYc/Bw"
   expect swapped_between("aBc", "XwYZ1") == "aXYZc/Bw1"
   expect swapped_between("AbCdE", "XwYv") == "XbYd/AwCEv"
+}
+
+test "a swap between lists maps every item, locked or not" {
+  expect calls.swap_between(items_in("A1B"), items_in("2Xy")) == :moved(Exchanged {
+    source: Side {
+      items: items_in("X1"),
+      selection: [0],
+      new_place: [:target(1), :source(1), :target(2)],
+    },
+    target: Side {
+      items: items_in("2ABy"),
+      selection: [1, 2],
+      new_place: [:target(0), :source(0), :target(3)],
+    },
+  })
 }
 
 test "a swap between lists that can't be made says why" {
@@ -52,6 +67,10 @@ test "selections of one size trade places within a list, and nothing else moves"
 test "selections of different sizes swap around locked items" {
   expect swapped_within("ABCmX", "ABC", "X") == "XmABC"
   expect swapped_within("AB1CmX2n", "ABC", "X") == "Xm1ABC2n"
+}
+
+test "extra partners flow around a lock, and the new selection leaves the partners out" {
+  expect calls.swap_within(items_in("A1xmy"), items_in("xy")) == made("x1yAm", [3], [3, 1, 0, 4, 2])
 }
 
 test "a second swap of different sizes doesn't undo the first" {

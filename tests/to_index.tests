@@ -57,6 +57,11 @@ test "locked indexes don't count as room" {
   expect moved("ABc1d", :to_index(3)) == "cdA1B"
 }
 
+test "a selection that's sent to a lock at the end stops before it, and is then already there" {
+  expect calls.move(items_in("A1b2"), :to_index(3)) == made("b1A2", [2], [2, 1, 0, 3])
+  expect moved("b1A2", :to_index(3)) == "unchanged: already_there"
+}
+
 test "a selection that starts at the index is already there, even if locks split it" {
   expect calls.move(items_in("ABc1de"), :to_index(2)) == made("cdA1Be", [2, 4], [2, 4, 0, 3, 1, 5])
   expect moved("cdA1Be", :to_index(2)) == "unchanged: already_there"

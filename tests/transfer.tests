@@ -17,6 +17,17 @@ test "locked items stay in their lists, and shift like any others" {
   expect transferred("Ab1c", "2x", 0) == "b1c/A2x"
 }
 
+test "locked items close up behind a selection that leaves for an empty list" {
+  expect calls.transfer(items_in("1A2"), [], 0) == :moved(Exchanged {
+    source: Side {
+      items: items_in("12"),
+      selection: [],
+      new_place: [:source(0), :target(0), :source(1)],
+    },
+    target: Side { items: items_in("A"), selection: [0], new_place: [] },
+  })
+}
+
 test "a transfer that can't be made says why" {
   expect transferred("ab", "xy", 1) == "unchanged: nothing_selected"
   expect transferred("A!", "xy", 1) == "blocked: selected_item_is_locked"
