@@ -1,8 +1,8 @@
 // Decides which role each position has after a move. roles.stet says how that is used.
 //
-// A selected item's depth is the number of `other` items that come before it. Locked items stay put
-// and each role keeps its order, so the depths say all there is to say about a move within a list.
-import ./roles { Role, counts_add_up, counts_grow, same_counts, same_locks }
+// A selected item's depth is the number of `other` items that come before it. Anchors stay put and
+// each role keeps its order, so the depths say all there is to say about a move within a list.
+import ./roles { Role, counts_add_up, counts_grow, same_counts, same_anchors }
 
 // Returns the depth of each selected item, in order.
 pub fn depths(roles: [Role]) -> List<Int> {
@@ -19,24 +19,24 @@ pub fn depths(roles: [Role]) -> List<Int> {
   found
 }
 
-// Returns the layout in which the selected items have these depths and the locks haven't moved.
+// Returns the layout in which the selected items have these depths and the anchors haven't moved.
 pub fn at_depths(roles: [Role], wanted: [Int]) -> List<Role> {
   proved require not roles.has(:partner) and fit(roles, wanted)
-  claim same_counts(roles, result) and same_locks(roles, result) and are_depths(result, wanted)
+  claim same_counts(roles, result) and same_anchors(roles, result) and are_depths(result, wanted)
 
   var layout = List<Role>(), placed = 0, depth = 0
   layout.reserve(roles.size)
   for at, role in roles {
-    invariant same_locks(roles[..at], layout) and layout.count_of(:partner) == 0
-    invariant layout.count_of(:locked) == roles[..at].count_of(:locked)
+    invariant same_anchors(roles[..at], layout) and layout.count_of(:partner) == 0
+    invariant layout.count_of(:anchor) == roles[..at].count_of(:anchor)
     invariant placed == layout.count_of(:selected) and depth == layout.count_of(:other)
     invariant placed + depth == roles[..at].count_of(:selected) + roles[..at].count_of(:other)
     invariant placed <= wanted.size and depth <= roles.count_of(:other)
     invariant placed == wanted.size or depth <= wanted[placed]
     invariant are_depths(layout, wanted[..placed])
 
-    if role == :locked {
-      layout.push(:locked)
+    if role == :anchor {
+      layout.push(:anchor)
     } else if placed < wanted.size and wanted[placed] == depth {
       layout.push(:selected)
       placed += 1
@@ -49,9 +49,9 @@ pub fn at_depths(roles: [Role], wanted: [Int]) -> List<Role> {
   layout
 }
 
-// Returns the same roles, but with the locked items treated like any others.
-pub fn unlocked(roles: [Role]) -> List<Role> {
-  roles.map(role => if role == :locked { Role.other } else { role })
+// Returns the same roles, but with the anchors treated like any others.
+pub fn unanchored(roles: [Role]) -> List<Role> {
+  roles.map(role => if role == :anchor { Role.other } else { role })
 }
 
 // Returns a layout with one run of selected items, and this many others on each side of it.
@@ -95,7 +95,7 @@ pub fn paired(ours: [Role], theirs: [Role]) -> List<Role>? {
 }
 
 // Returns the layout in which the selected items and their partners have traded places, given how
-// many there are of each. It leaves out the locked items.
+// many there are of each. It leaves out the anchors.
 pub fn traded(roles: [Role], selected: Int, partners: Int) -> List<Role> {
   proved require selected > 0 and roles.count_of(:selected) <= selected
   proved require partners > 0 and roles.count_of(:partner) <= partners
@@ -135,7 +135,7 @@ pub fn traded(roles: [Role], selected: Int, partners: Int) -> List<Role> {
         partners_seen += 1
       }
       :other => layout.push(:other)
-      :locked => {}
+      :anchor => {}
     }
   }
 
@@ -150,14 +150,14 @@ fn share(place: Int, places: Int, arriving: Int) -> Int {
   if place >= arriving { 0 } else if place == places - 1 { arriving - place } else { 1 }
 }
 
-// Keeps the locks where `roles` has them, and fills the remaining positions from `free`.
-pub fn around_locks(roles: [Role], free: [Role]) -> List<Role> {
-  proved require free.count_of(:locked) == 0
-  proved require free.size == roles.size - roles.count_of(:locked)
+// Keeps the anchors where `roles` has them, and fills the remaining positions from `free`.
+pub fn around_anchors(roles: [Role], free: [Role]) -> List<Role> {
+  proved require free.count_of(:anchor) == 0
+  proved require free.size == roles.size - roles.count_of(:anchor)
   claim is_filled(roles, free, result)
   claim every role: Role {
     result.count_of(role)
-      == if role == :locked { roles.count_of(role) } else { free.count_of(role) }
+      == if role == :anchor { roles.count_of(role) } else { free.count_of(role) }
   }
 
   var layout = List<Role>(), used = 0
@@ -165,14 +165,14 @@ pub fn around_locks(roles: [Role], free: [Role]) -> List<Role> {
   for at, role in roles {
     invariant used == free_index(roles, at)
       and used <= free.size
-      and same_locks(roles[..at], layout)
+      and same_anchors(roles[..at], layout)
 
-    // Apart from its locks, the layout so far is the start of `free`.
+    // Apart from its anchors, the layout so far is the start of `free`.
     invariant every i in 0..=at { has_free_counts(roles, i, free, layout) }
 
     proof free_index_steps(roles, at)
-    if role == :locked {
-      layout.push(:locked)
+    if role == :anchor {
+      layout.push(:anchor)
     } else {
       layout.push(free[used])
       used += 1
@@ -208,7 +208,7 @@ pub spec fn has_traded_counts(roles: [Role], selected: Int, partners: Int, layou
   layout.count_of(:partner) == arrived(roles.count_of(:selected), selected, partners)
     and layout.count_of(:selected) == arrived(roles.count_of(:partner), partners, selected)
     and layout.count_of(:other) == roles.count_of(:other)
-    and layout.count_of(:locked) == 0
+    and layout.count_of(:anchor) == 0
 }
 
 // How many positions these roles fill once they've been traded.
@@ -228,27 +228,27 @@ pub spec fn is_traded(roles: [Role], selected: Int, partners: Int, layout: [Role
   every at in 0..=roles.size { starts_with_trade(roles[..at], selected, partners, layout) }
 }
 
-// An item's index once the locked items are left out.
+// An item's index once the anchors are left out.
 pub spec fn free_index(roles: [Role], at: Int) -> Int {
   require 0 <= at <= roles.size
 
-  at - roles[..at].count_of(:locked)
+  at - roles[..at].count_of(:anchor)
 }
 
-// Apart from the locks, the layout has the same roles before this index as `free` has.
+// Apart from the anchors, the layout has the same roles before this index as `free` has.
 pub spec fn has_free_counts(roles: [Role], at: Int, free: [Role], layout: [Role]) -> Bool {
   0 <= at <= min(roles.size, layout.size)
     and 0 <= free_index(roles, at) <= free.size
     and every role: Role {
-      role == :locked or layout[..at].count_of(role) == free[..free_index(roles, at)].count_of(role)
+      role == :anchor or layout[..at].count_of(role) == free[..free_index(roles, at)].count_of(role)
     }
 }
 
-// The layout has its locks where `roles` has them, and the roles of `free` in between.
+// The layout has its anchors where `roles` has them, and the roles of `free` in between.
 pub spec fn is_filled(roles: [Role], free: [Role], layout: [Role]) -> Bool {
-  same_locks(roles, layout)
+  same_anchors(roles, layout)
     and (every at in 0..roles.size {
-      roles[at] == :locked or free.get(free_index(roles, at)) == layout[at]
+      roles[at] == :anchor or free.get(free_index(roles, at)) == layout[at]
     })
     and every at in 0..=roles.size { has_free_counts(roles, at, free, layout) }
 }
@@ -257,14 +257,14 @@ pub spec fn flipped(role: Role) -> Role {
   match role {
     :selected => :partner
     :partner => :selected
-    :other | :locked => role
+    :other | :anchor => role
   }
 }
 
-// A layout that leaves out the locked items has the opposite role at this item's position.
+// A layout that leaves out the anchors has the opposite role at this item's position.
 pub spec fn flips(roles: [Role], at: Int, free: [Role]) -> Bool {
   0 <= at < roles.size
-    and (roles[at] == :locked or free.get(free_index(roles, at)) == flipped(roles[at]))
+    and (roles[at] == :anchor or free.get(free_index(roles, at)) == flipped(roles[at]))
 }
 
 pub spec fn is_flipped(before: [Role], after: [Role]) -> Bool {
@@ -279,7 +279,7 @@ pub spec fn is_block(layout: [Role], from: Int, to: Int) -> Bool {
 
 proof fn free_index_steps(roles: [Role], at: Int) {
   require 0 <= at < roles.size
-  claim free_index(roles, at + 1) == free_index(roles, at) + Int(roles[at] != :locked)
+  claim free_index(roles, at + 1) == free_index(roles, at) + Int(roles[at] != :anchor)
   claim 0 <= free_index(roles, at)
-    and free_index(roles, at + 1) <= roles.size - roles.count_of(:locked)
+    and free_index(roles, at + 1) <= roles.size - roles.count_of(:anchor)
 }

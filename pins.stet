@@ -1,7 +1,7 @@
 // Works out where the pinned items go when their lists change size.
 part of reorder
 
-// A layout that has `locked` wherever a pin has to go and `other` everywhere else, or else the old
+// A layout that has an anchor at each pin's slot and `other` everywhere else, or else the old
 // position of the first pin that can't be kept.
 type PinPlan<Position> = fits(List<Role>) | no_room(Position)
 
@@ -37,7 +37,7 @@ fn plan_list(holds: [Hold], new_size: Size) -> PinPlan<Int> {
   var slots = List<Role>()
   slots.reserve(new_size)
   for at, hold in holds {
-    invariant slots.size <= new_size and slots.count_of(:locked) == pin_count(holds[..at])
+    invariant slots.size <= new_size and slots.count_of(:anchor) == pin_count(holds[..at])
     invariant every i in 0..at { has_room_for(holds, new_size, i) }
     invariant every i in 0..at {
       not is_pin(holds[i]) or is_slot(holds, i, slots, needed_index(holds, new_size, i))
@@ -56,7 +56,7 @@ fn plan_list(holds: [Hold], new_size: Size) -> PinPlan<Int> {
     // The slots so far end with the pin before this one.
     if not (slots.size <= needed < new_size) { return :no_room(at) }
     slots.grow_to(needed, :other)
-    slots.push(:locked)
+    slots.push(:anchor)
   }
 
   slots.grow_to(new_size, :other)

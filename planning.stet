@@ -3,7 +3,7 @@ part of reorder
 
 fn layout_after(before: [Role], wanted: Move) -> List<Role> {
   proved require has_gap(before.size, wanted) and before.has(:selected) and not before.has(:partner)
-  claim roles.same_counts(before, result) and roles.same_locks(before, result)
+  claim roles.same_counts(before, result) and roles.same_anchors(before, result)
   claim has_new_depths(before, wanted, result)
 
   layout.at_depths(before, depths_after(before, layout.depths(before), wanted))
@@ -32,22 +32,22 @@ fn unlocked_before(before: [Role], index: Int) -> Int {
   proved require index >= 0
 
   above = before[..min(index, before.size)]
-  above.size - count(above, :locked)
+  above.size - count(above, :anchor)
 }
 
 // A selection that has no room at the index goes to the end, so a lock there isn't in its way.
 fn would_start_on_lock(before: [Role], index: Int) -> Bool {
-  before.get(index) == :locked and unlocked_before(before, index) <= count(before, :other)
+  before.get(index) == :anchor and unlocked_before(before, index) <= count(before, :other)
 }
 
 // The layout after a transfer, for two lists that are joined at `old_split`.
 fn transferred(before: [Role], old_split: Int, leaving: Int, gap: Int) -> List<Role> {
-  proved require has_sides(before, old_split, :selected, :other) and not before.has(:locked)
+  proved require has_sides(before, old_split, :selected, :other) and not before.has(:anchor)
   proved require leaving == before.count_of(:selected) and 0 <= gap <= before.size - old_split
   claim crosses(before, old_split, result, old_split - leaving)
   claim layout.is_block(result, old_split - leaving + gap, old_split + gap)
 
-  prove before.count_of(:partner) == 0 and before.count_of(:locked) == 0
+  prove before.count_of(:partner) == 0 and before.count_of(:anchor) == 0
   proof roles.counts_add_up(before)
   prove depth_at(before, old_split) == old_split - leaving
   layout.block(old_split - leaving + gap, leaving, before.size - old_split - gap)
@@ -55,7 +55,7 @@ fn transferred(before: [Role], old_split: Int, leaving: Int, gap: Int) -> List<R
 
 // Trades each list's part of the layout by itself, so that no unselected item changes lists.
 fn traded_between(before: [Role], old_split: Int, selected: Int, partners: Int) -> List<Role> {
-  proved require has_sides(before, old_split, :selected, :partner) and not before.has(:locked)
+  proved require has_sides(before, old_split, :selected, :partner) and not before.has(:anchor)
   proved require selected == before.count_of(:selected) and selected > 0
   proved require partners == before.count_of(:partner) and partners > 0
   claim crosses(before, old_split, result, old_split - selected + partners)
@@ -63,8 +63,8 @@ fn traded_between(before: [Role], old_split: Int, selected: Int, partners: Int) 
   claim if selected == partners { layout.is_flipped(before, result) }
 
   (ours, theirs) = (before[..old_split], before[old_split..])
-  prove ours.count_of(:partner) == 0 and ours.count_of(:locked) == 0
-  prove theirs.count_of(:selected) == 0 and theirs.count_of(:locked) == 0
+  prove ours.count_of(:partner) == 0 and ours.count_of(:anchor) == 0
+  prove theirs.count_of(:selected) == 0 and theirs.count_of(:anchor) == 0
   prove ours.count_of(:selected) == selected and theirs.count_of(:partner) == partners
   new_ours = layout.traded(ours, selected, partners)
   new_theirs = layout.traded(theirs, selected, partners)
@@ -83,23 +83,23 @@ fn traded_between(before: [Role], old_split: Int, selected: Int, partners: Int) 
   new_ours + new_theirs
 }
 
-// The layout after a pinned transfer, whose pins go where `slots` has its locks.
+// The layout after a pinned transfer, whose pins go where `slots` has its anchors.
 fn transferred_around(before: [Role], old_split: Int, slots: [Role], gap: Int) -> List<Role> {
   spec split = old_split - before.count_of(:selected)
 
   proved require has_sides(before, old_split, :selected, :other)
     and 0 <= gap <= before.size - old_split
   proved require has_same_pins(before, old_split, slots, split)
-  claim crosses(before, old_split, result, split) and roles.same_locks(slots, result)
+  claim crosses(before, old_split, result, split) and roles.same_anchors(slots, result)
   claim has_new_depths(before, :drop(old_split + gap), result)
 
   depth = count(before[..old_split + gap], :other)
   free = layout.block(depth, count(before, :selected), count(before, :other) - depth)
   prove before.count_of(:partner) == 0
     and free.count_of(:partner) == 0
-    and free.count_of(:locked) == 0
+    and free.count_of(:anchor) == 0
   proof roles.counts_add_up(before)
-  after = layout.around_locks(slots, free)
+  after = layout.around_anchors(slots, free)
   proof block_crosses(before, old_split, slots, free, after, split, depth)
   proof block_has_one_depth(slots, free, after, depth, depth + before.count_of(:selected))
   after

@@ -22,7 +22,7 @@ fn joined_answers<T, Answer: Plain + Equal>(
     + List.filled_by(target.size, at => test(:target(at), target[at]))
 }
 
-// Returns none if an item is both selected and locked.
+// The roles in a move within a list. Returns none if an item is both selected and locked.
 fn read_roles(selected: [Bool], locked: [Bool]) -> List<Role>? {
   require selected.size == locked.size
   claim (result is none) == overlap(selected, locked)
@@ -39,13 +39,12 @@ fn read_roles(selected: [Bool], locked: [Bool]) -> List<Role>? {
 table role_of(is_selected: Bool, is_locked: Bool) -> Role? {
   true  | true  => none
   true  | false => :selected
-  false | true  => :locked
+  false | true  => :anchor
   false | false => :other
 }
 
-// The roles in a pinned move, for two lists that are joined at `old_split`. Only the pins are
-// `locked`, since a loosely locked item shifts like any other. Returns none if a selected item
-// isn't unlocked.
+// The roles in a pinned move, for two lists that are joined at `old_split`. Returns none if a
+// selected item is locked.
 fn read_pinned_roles(selected: [Bool], holds: [Hold], old_split: Int) -> List<Role>? {
   require selected.size == holds.size
   claim (result is none) == overlap(selected, holds.map(hold => hold != :unlocked))
@@ -66,5 +65,5 @@ table pinned_role_of(is_selected: Bool, hold: Hold, is_in_source: Bool) -> Role?
   true  | :unlocked                          | false => :partner
   true  | _                                  | _     => none
   false | :unlocked or :loosely_locked       | _     => :other
-  false | :pinned_to_start or :pinned_to_end | _     => :locked
+  false | :pinned_to_start or :pinned_to_end | _     => :anchor
 }

@@ -112,7 +112,7 @@ pub fn move<T: Copy>(
     else => false
   }
 
-  spec on_lock = wanted is :to_index(index) and was.get(index) == :locked and fits_at(was, index)
+  spec on_lock = wanted is :to_index(index) and was.get(index) == :anchor and fits_at(was, index)
   spec bad_selection = overlap(answers(items, is_selected), answers(items, is_locked))
 
   claim match result {
@@ -154,7 +154,7 @@ pub fn move<T: Copy>(
   // It leaves as many items selected as it found, and none of them is locked.
   claim if wanted is :to_index(_) and result is :moved(moved) {
     roles.same_counts(was, reselected(was, moved.selection))
-      and every at in moved.selection { was.get(at) != :locked }
+      and every at in moved.selection { was.get(at) != :anchor }
   }
 
   if wanted is :drop(gap) and not (0 <= gap <= items.size) { return :blocked(:no_such_gap) }
@@ -204,7 +204,7 @@ pub fn move<T: Copy>(
     return :unchanged(:already_there)
   }
 
-  unlocked = layout.unlocked(before)
+  unlocked = layout.unanchored(before)
   unhindered = layout_after(unlocked, wanted)
   prove unlocked == if_unlocked
   proof same_layout_changes_nothing(unlocked, wanted, unhindered, match_up(unlocked, unhindered))
@@ -258,7 +258,7 @@ pub fn swap_within<T: Copy>(
   free = layout.traded(before, selected, partners)
   proof roles.counts_add_up(before)
   proof roles.counts_add_up(free)
-  after = layout.around_locks(before, free)
+  after = layout.around_anchors(before, free)
   moved = rearrange(items, before, after)
   proof trading_does_swap(before, before, free, after, moved.new_index)
   proof if selected == partners { flipping_trades_places(before, after, moved.new_index) }
@@ -299,7 +299,7 @@ pub fn transfer<T: Copy>(
   if not (0 <= gap <= target.size) { return :blocked(:no_such_gap) }
   found = read_roles(answers(source, is_selected), answers(source, is_locked))
     else return :blocked(:selected_item_is_locked)
-  before = layout.unlocked(found) + List.filled(target.size, Role.other)
+  before = layout.unanchored(found) + List.filled(target.size, Role.other)
   leaving = count(before, :selected)
   prove before == was
   prove (leaving > 0) == own.has(true)
@@ -343,7 +343,7 @@ pub fn swap_between<T: Copy>(
     joined_answers(source, target, is_selected),
     joined_answers(source, target, is_locked),
   ) else return :blocked(:selected_item_is_locked)
-  before = layout.unlocked(found[..source.size]) + layout.as_partners(found[source.size..])
+  before = layout.unanchored(found[..source.size]) + layout.as_partners(found[source.size..])
   selected = count(before, :selected)
   partners = count(before, :partner)
   prove before == was
@@ -409,7 +409,7 @@ pub fn transfer_pinned<T: Copy>(
     :no_room(pin) => return :blocked(:no_room_for_pin(pin))
   }
 
-  proof locks_count_pins(before, holds)
+  proof anchors_count_pins(before, holds)
   after = transferred_around(before, source.size, slots, gap)
   moved = exchange(source, target, before, after, split)
   proof pins_reach_slots(before, holds, source.size, slots, after, split, joined_mapping(moved))
@@ -467,10 +467,10 @@ pub fn swap_between_pinned<T: Copy>(
   }
 
   free = layout.traded(before, selected, partners)
-  proof locks_count_pins(before, holds)
+  proof anchors_count_pins(before, holds)
   proof roles.counts_add_up(before)
   proof roles.counts_add_up(free)
-  after = layout.around_locks(slots, free)
+  after = layout.around_anchors(slots, free)
   proof trading_crosses(before, source.size, slots, free, after, split)
   moved = exchange(source, target, before, after, split)
   proof pins_reach_slots(before, holds, source.size, slots, after, split, joined_mapping(moved))
@@ -517,7 +517,7 @@ pub proof fn asking_again_is_already_there(
       answers(moved.items, (at, _) => moved.selection.has(at)),
       answers(moved.items, (at, _) => locked.get(at) == true),
     )
-    prove reselected(was, moved.selection).get(index) != :locked or not fits_at(was, index)
+    prove reselected(was, moved.selection).get(index) != :anchor or not fits_at(was, index)
   }
 }
 

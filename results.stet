@@ -3,7 +3,7 @@ part of reorder
 
 fn rearrange<T: Copy>(items: [T], before: [Role], after: [Role]) -> Reordered<T> {
   proved require before.size == items.size and before != after
-  proved require roles.same_counts(before, after) and roles.same_locks(before, after)
+  proved require roles.same_counts(before, after) and roles.same_anchors(before, after)
   claim is_faithful(items, before, result) and roles.is_matching(before, after, result.new_index)
   claim roles.lists_positions(after, :selected, result.selection)
 
@@ -11,7 +11,7 @@ fn rearrange<T: Copy>(items: [T], before: [Role], after: [Role]) -> Reordered<T>
   new_index = match_up(before, after)
   proof roles.matchings_undo_each_other(before, after, new_index, old_index)
   proof roles.matching_keeps_order(before, after, new_index)
-  proof roles.matching_keeps_locks(before, after, new_index)
+  proof roles.matching_keeps_anchors(before, after, new_index)
   Reordered {
     items: old_index.map(from => items[from]),
     selection: positions_of(after, :selected),

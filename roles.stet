@@ -4,8 +4,19 @@
 // layout says, items with the same role can't overtake each other.
 part proofs/matchings
 
+// The part that an item plays in one move. In a layout, a position has the role of the item that
+// will be there.
+//
+// An anchor is an item whose new position is decided first, so that the rest flow around it. Which
+// of the caller's locked items are anchors depends on the move:
+// - Within a list, all of them are, and each keeps its index.
+// - In a pinned move, only the pins are. Each goes to its slot, which is the position that keeps it
+//   as far as before from the end that it's pinned to.
+// - In a plain move between lists, none is.
+// A locked item that isn't an anchor is an `other`, since it shifts like any unselected item.
+//
 // In a swap, the partners are the items that the selected ones trade places with.
-pub type Role = selected | partner | other | locked
+pub type Role = selected | partner | other | anchor
 
 // For each position in `from`, returns its position in `to`. The first item of a role gets the
 // first position that has that role, the second gets the second, and so on.
@@ -64,8 +75,8 @@ pub spec fn same_counts(a: [Role], b: [Role]) -> Bool {
   a.size == b.size and every role: Role { a.count_of(role) == b.count_of(role) }
 }
 
-pub spec fn same_locks(a: [Role], b: [Role]) -> Bool {
-  a.size == b.size and every at in 0..a.size { (a[at] == :locked) == (b[at] == :locked) }
+pub spec fn same_anchors(a: [Role], b: [Role]) -> Bool {
+  a.size == b.size and every at in 0..a.size { (a[at] == :anchor) == (b[at] == :anchor) }
 }
 
 // The two positions have the same role, and have as many of that role before them.

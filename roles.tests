@@ -1,6 +1,6 @@
 test "each role's positions are handed out in order" {
-  from: List<Role> = [:other, :selected, :locked, :other, :selected]
-  to: List<Role> = [:selected, :selected, :locked, :other, :other]
+  from: List<Role> = [:other, :selected, :anchor, :other, :selected]
+  to: List<Role> = [:selected, :selected, :anchor, :other, :other]
   expect match_up(from, to) == [3, 0, 2, 4, 1]
   expect match_up([], []).is_empty()
 }

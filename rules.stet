@@ -2,13 +2,13 @@
 // call none of the code, which never runs them.
 part of reorder
 
-// The role of each item, given the answers of the caller's tests.
+// The role of each item in a move within a list, given the answers of the caller's closures.
 spec fn roles_by(selected: [Bool], locked: [Bool]) -> [Role] {
   require selected.size == locked.size
 
   range_list(0, selected.size).map(at => {
     if locked.get(at) == true {
-      Role.locked
+      Role.anchor
     } else if selected.get(at) == true {
       Role.selected
     } else {
@@ -43,7 +43,7 @@ spec fn keeps_order(was: [Role], new_index: [Int]) -> Bool {
 
 spec fn keeps_locks(was: [Role], new_index: [Int]) -> Bool {
   new_index.size == was.size
-    and every at in 0..was.size { was[at] != :locked or new_index[at] == at }
+    and every at in 0..was.size { was[at] != :anchor or new_index[at] == at }
 }
 
 // The selection lists the new indexes of just the items with this role, in ascending order.
@@ -81,7 +81,7 @@ spec fn belongs_before(was: [Role], wanted: Move, other: Int, selected: Int) -> 
 // The roles at the indexes that are less than `end`.
 spec fn up_to(was: [Role], end: Int) -> [Role] { was[..end.clamp(0, was.size)] }
 
-spec fn unlocked_count(was: [Role]) -> Int { was.size - was.count_of(:locked) }
+spec fn unlocked_count(was: [Role]) -> Int { was.size - was.count_of(:anchor) }
 
 spec fn does_move(was: [Role], wanted: Move, new_index: [Int]) -> Bool {
   new_index.size == was.size and every selected in 0..was.size {
@@ -118,7 +118,7 @@ spec fn is_settled(was: [Role], index: Int) -> Bool {
 
 // The roles that the next call finds, given the same locks and the new selection.
 spec fn reselected(was: [Role], selection: [Int]) -> [Role] {
-  roles_by(range_list(0, was.size).map(at => selection.has(at)), was.map(role => role == :locked))
+  roles_by(range_list(0, was.size).map(at => selection.has(at)), was.map(role => role == :anchor))
 }
 
 // Leaving every item where it is gives what was asked for.
@@ -140,7 +140,7 @@ spec fn are_counterparts(was: [Role], i: Int, j: Int) -> Bool {
   match was[i] {
     :selected => was[j] == :partner and was[..j].count_of(:partner) == was[..i].count_of(:selected)
     :partner => was[j] == :selected and was[..j].count_of(:selected) == was[..i].count_of(:partner)
-    :other | :locked => i == j
+    :other | :anchor => i == j
   }
 }
 
@@ -167,7 +167,7 @@ spec fn takes_place_of(was: [Role], i: Int, j: Int) -> Bool {
 // Without this, a slip in `takes_place_of` could let some items land anywhere.
 spec fn has_places_for_all(was: [Role]) -> Bool {
   every i in 0..was.size {
-    was[i] == :locked or any j in 0..was.size { takes_place_of(was, i, j) }
+    was[i] == :anchor or any j in 0..was.size { takes_place_of(was, i, j) }
   }
 }
 
@@ -187,8 +187,8 @@ spec fn does_swap(was: [Role], new_index: [Int]) -> Bool {
   }
 }
 
-// The rules for two lists treat them as one, joined end to end. Locked items count as others here,
-// since they stay in their lists and keep their order as any unselected item does.
+// The rules for two lists treat them as one, joined end to end. These are the roles in a plain
+// move.
 spec fn joined_roles(selected: [Bool], source_size: Int) -> [Role] {
   range_list(0, selected.size).map(at => {
     if selected.get(at) != true {
@@ -214,9 +214,9 @@ spec fn only_selected_cross<T>(was: [Role], moved: Exchanged<T>) -> Bool {
   places.size == was.size and every i in 0..was.size {
     match places[i] {
       :source(at) => 0 <= at < moved.source.items.size
-        and (i < moved.source.new_place.size) == (was[i] is :other | :locked)
+        and (i < moved.source.new_place.size) == (was[i] is :other | :anchor)
       :target(at) => 0 <= at < moved.target.items.size
-        and (i < moved.source.new_place.size) != (was[i] is :other | :locked)
+        and (i < moved.source.new_place.size) != (was[i] is :other | :anchor)
     }
   }
 }
@@ -239,11 +239,11 @@ spec fn is_fair_exchange<T>(source: [T], target: [T], was: [Role], moved: Exchan
 
 spec fn is_pin(hold: Hold) -> Bool { hold is :pinned_to_start | :pinned_to_end }
 
-// In a pinned move, the pins are what the rest flow around, so only they have the role `locked`.
+// Marks the pins as anchors, for a pinned move.
 spec fn with_pins(was: [Role], holds: [Hold]) -> [Role] {
   range_list(0, was.size).map(at => {
     if holds.get(at) is some(hold) and is_pin(hold) {
-      Role.locked
+      Role.anchor
     } else {
       was.get(at) else Role.other
     }

@@ -1,10 +1,10 @@
 // Why two lists that are rearranged as one come apart in the right place.
 part of reorder
 
-// Apart from `other` and `locked`, the layout has just one role on each side of the split.
+// Apart from `other` and `anchor`, the layout has just one role on each side of the split.
 spec fn has_sides(was: [Role], split: Int, first: Role, second: Role) -> Bool {
   0 <= split <= was.size and every at in 0..was.size {
-    was[at] is :other | :locked or was[at] == if at < split { first } else { second }
+    was[at] is :other | :anchor or was[at] == if at < split { first } else { second }
   }
 }
 
@@ -15,7 +15,7 @@ spec fn crosses(before: [Role], old_split: Int, after: [Role], split: Int) -> Bo
     and has_sides(before, old_split, :selected, :partner)
     and has_sides(after, split, :partner, :selected)
     and depth_at(before, old_split) == depth_at(after, split)
-    and before[..old_split].count_of(:locked) == after[..split].count_of(:locked)
+    and before[..old_split].count_of(:anchor) == after[..split].count_of(:anchor)
 }
 
 proof fn only_selections_cross(
@@ -27,9 +27,9 @@ proof fn only_selections_cross(
 ) {
   require crosses(before, old_split, after, split), roles.is_matching(before, after, new_index)
   claim every at in 0..before.size {
-    ((at < old_split) == (new_index[at] < split)) == (before[at] is :other | :locked)
+    ((at < old_split) == (new_index[at] < split)) == (before[at] is :other | :anchor)
   } by {
-    if before[at] is :other | :locked {
+    if before[at] is :other | :anchor {
       rank_tells_side(before, at, old_split)
       rank_tells_side(after, new_index[at], split)
     }

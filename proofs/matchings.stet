@@ -6,7 +6,7 @@ pub proof fn counts_add_up(roles: [Role]) {
     == roles.count_of(:selected)
       + roles.count_of(:partner)
       + roles.count_of(:other)
-      + roles.count_of(:locked)
+      + roles.count_of(:anchor)
 }
 
 pub proof fn counts_grow(roles: [Role], role: Role, i: Int, j: Int) {
@@ -47,13 +47,13 @@ pub proof fn matchings_undo_each_other(from: [Role], to: [Role], there: [Int], b
   }
 }
 
-pub proof fn matching_keeps_locks(from: [Role], to: [Role], matches: [Int]) {
-  require is_matching(from, to, matches), same_locks(from, to)
+pub proof fn matching_keeps_anchors(from: [Role], to: [Role], matches: [Int]) {
+  require is_matching(from, to, matches), same_anchors(from, to)
   claim every i in 0..from.size {
-    if from[i] == :locked { matches[i] == i }
+    if from[i] == :anchor { matches[i] == i }
   } by {
     match_is_unique(from, i, to, matches[i], i)
   }
 
-  prove every i in 0..=from.size { from[..i].count_of(:locked) == to[..i].count_of(:locked) }
+  prove every i in 0..=from.size { from[..i].count_of(:anchor) == to[..i].count_of(:anchor) }
 }

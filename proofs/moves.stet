@@ -113,12 +113,12 @@ proof fn room_tells_depth(was: [Role], index: Int) {
 
 // Room depends only on where the locks are and how many items are selected.
 proof fn room_is_kept(before: [Role], after: [Role], index: Int) {
-  require roles.same_counts(before, after), roles.same_locks(before, after)
+  require roles.same_counts(before, after), roles.same_anchors(before, after)
   claim fits_at(after, index) == fits_at(before, index)
 }
 
 proof fn unlocked_count_grows(was: [Role], from: Int, to: Int) {
-  require 0 <= from < to <= was.size, was[from] != :locked
+  require 0 <= from < to <= was.size, was[from] != :anchor
   claim unlocked_count(was[..from]) < unlocked_count(was[..to])
 }
 
@@ -131,8 +131,8 @@ proof fn new_depths_start_at(
   selection: [Int],
 ) {
   require before.has(:selected), not before.has(:partner)
-  require fits_at(before, index), before.get(index) != :locked
-  require roles.same_counts(before, after), roles.same_locks(before, after)
+  require fits_at(before, index), before.get(index) != :anchor
+  require roles.same_counts(before, after), roles.same_anchors(before, after)
   require has_new_depths(before, :to_index(index), after),
     roles.is_matching(after, before, old_index)
   require roles.lists_positions(after, :selected, selection)
@@ -144,7 +144,7 @@ proof fn new_depths_start_at(
   prove roles.is_match(before, old_index[first], after, first)
   prove depth_at(after, first) == unlocked_count(before[..index])
   prove every i in 0..=before.size {
-    before[..i].count_of(:locked) == after[..i].count_of(:locked)
+    before[..i].count_of(:anchor) == after[..i].count_of(:anchor)
   }
 
   roles.counts_add_up(after[..first])
@@ -158,8 +158,8 @@ proof fn new_depths_start_at(
 
 // With nothing locked, the selection would take the lock's index, so something would move.
 proof fn lock_is_to_blame(was: [Role], unlocked: [Role], index: Int) {
-  require was.has(:selected), not was.has(:partner), was.get(index) == :locked, fits_at(was, index)
-  require unlocked == was.map(role => if role == :locked { Role.other } else { role })
+  require was.has(:selected), not was.has(:partner), was.get(index) == :anchor, fits_at(was, index)
+  require unlocked == was.map(role => if role == :anchor { Role.other } else { role })
   claim not changes_nothing(unlocked, :to_index(index))
 
   first = unlocked.find_where(role => role == :selected) else 0
@@ -173,7 +173,7 @@ proof fn lock_is_to_blame(was: [Role], unlocked: [Role], index: Int) {
 // With the same roles and locks, only one layout is settled at an index. The first position where
 // two differed would be a selected item's in one, and the other would have that item too deep.
 proof fn settled_layouts_agree(a: [Role], b: [Role], index: Int, end: Int) {
-  require roles.same_counts(a, b), roles.same_locks(a, b), not a.has(:partner)
+  require roles.same_counts(a, b), roles.same_anchors(a, b), not a.has(:partner)
   require is_settled(a, index), is_settled(b, index), 0 <= end <= a.size
   claim a[..end] == b[..end]
 
@@ -202,7 +202,7 @@ proof fn no_selected_past_its_depth(was: [Role], index: Int, other: Int) {
 // A move to an index gives the settled layout, so it changes nothing if it starts from that one.
 proof fn new_depths_settle(before: [Role], index: Int, after: [Role], old_index: [Int]) {
   require roles.same_counts(before, after),
-    roles.same_locks(before, after),
+    roles.same_anchors(before, after),
     not before.has(:partner)
   require has_new_depths(before, :to_index(index), after),
     roles.is_matching(after, before, old_index)

@@ -5,17 +5,17 @@ spec fn pin_count(holds: [Hold]) -> Int {
   holds.count_of(:pinned_to_start) + holds.count_of(:pinned_to_end)
 }
 
-// The nth pin's slot is the nth lock.
+// The nth pin's slot is the nth anchor.
 spec fn is_slot(holds: [Hold], pin: Int, slots: [Role], to: Int) -> Bool {
   0 <= pin < holds.size
     and 0 <= to < slots.size
-    and slots[to] == :locked
-    and slots[..to].count_of(:locked) == pin_count(holds[..pin])
+    and slots[to] == :anchor
+    and slots[..to].count_of(:anchor) == pin_count(holds[..pin])
 }
 
 // Each pin of one list has its slot at the index that it needs.
 spec fn has_slots(holds: [Hold], slots: [Role]) -> Bool {
-  slots.count_of(:locked) == pin_count(holds) and every at in 0..holds.size {
+  slots.count_of(:anchor) == pin_count(holds) and every at in 0..holds.size {
     not is_pin(holds[at]) or is_slot(holds, at, slots, needed_index(holds, slots.size, at))
   }
 }
@@ -31,8 +31,8 @@ spec fn has_joined_slots(holds: [Hold], old_split: Int, slots: [Role], split: In
   slots.size == holds.size
     and 0 <= old_split <= holds.size
     and 0 <= split <= slots.size
-    and slots.count_of(:locked) == pin_count(holds)
-    and slots[..split].count_of(:locked) == pin_count(holds[..old_split])
+    and slots.count_of(:anchor) == pin_count(holds)
+    and slots[..split].count_of(:anchor) == pin_count(holds[..old_split])
     and every at in 0..holds.size {
       not is_pin(holds[at])
         or is_slot(holds, at, slots, joined_needed_index(holds, old_split, split, at))
@@ -51,18 +51,18 @@ proof fn slots_join(holds: [Hold], old_split: Int, ours: [Role], theirs: [Role])
   }
 }
 
-spec fn locks_are_pins(before: [Role], holds: [Hold]) -> Bool {
+spec fn anchors_are_pins(before: [Role], holds: [Hold]) -> Bool {
   before.size == holds.size
-    and every at in 0..holds.size { (before[at] == :locked) == is_pin(holds[at]) }
+    and every at in 0..holds.size { (before[at] == :anchor) == is_pin(holds[at]) }
 }
 
-proof fn locks_count_pins(before: [Role], holds: [Hold]) {
-  require locks_are_pins(before, holds)
-  claim every at in 0..=holds.size { before[..at].count_of(:locked) == pin_count(holds[..at]) }
-  claim before.count_of(:locked) == pin_count(holds)
+proof fn anchors_count_pins(before: [Role], holds: [Hold]) {
+  require anchors_are_pins(before, holds)
+  claim every at in 0..=holds.size { before[..at].count_of(:anchor) == pin_count(holds[..at]) }
+  claim before.count_of(:anchor) == pin_count(holds)
 }
 
-// A matching gives the nth pin the nth lock, and that is its slot.
+// A matching gives the nth pin the nth anchor, and that is its slot.
 proof fn pins_reach_slots(
   before: [Role],
   holds: [Hold],
@@ -72,8 +72,8 @@ proof fn pins_reach_slots(
   split: Int,
   new_index: [Int],
 ) {
-  require locks_are_pins(before, holds), has_joined_slots(holds, old_split, slots, split)
-  require roles.same_locks(slots, after), roles.is_matching(before, after, new_index)
+  require anchors_are_pins(before, holds), has_joined_slots(holds, old_split, slots, split)
+  require roles.same_anchors(slots, after), roles.is_matching(before, after, new_index)
   claim every at in 0..holds.size {
     if is_pin(holds[at]) {
       new_index[at] == joined_needed_index(holds, old_split, split, at)
@@ -88,9 +88,9 @@ proof fn pins_reach_slots(
     )
   }
 
-  locks_count_pins(before, holds)
+  anchors_count_pins(before, holds)
   prove every at in 0..=slots.size {
-    slots[..at].count_of(:locked) == after[..at].count_of(:locked)
+    slots[..at].count_of(:anchor) == after[..at].count_of(:anchor)
   }
 }
 
@@ -99,8 +99,8 @@ spec fn has_same_pins(before: [Role], old_split: Int, slots: [Role], split: Int)
   slots.size == before.size
     and 0 <= old_split <= before.size
     and 0 <= split <= slots.size
-    and slots.count_of(:locked) == before.count_of(:locked)
-    and slots[..split].count_of(:locked) == before[..old_split].count_of(:locked)
+    and slots.count_of(:anchor) == before.count_of(:anchor)
+    and slots[..split].count_of(:anchor) == before[..old_split].count_of(:anchor)
 }
 
 proof fn sides_have_counts(before: [Role], old_split: Int) {
@@ -108,7 +108,7 @@ proof fn sides_have_counts(before: [Role], old_split: Int) {
   claim old_split
     == before.count_of(:selected)
       + depth_at(before, old_split)
-      + before[..old_split].count_of(:locked)
+      + before[..old_split].count_of(:anchor)
   claim before[..old_split].count_of(:selected) == before.count_of(:selected)
   claim before[..old_split].count_of(:partner) == 0
   claim before.count_of(:partner) <= before.size - old_split

@@ -22,7 +22,7 @@ proof fn flipping_trades_places(before: [Role], after: [Role], new_index: [Int])
   }
 }
 
-// Where the items that take the place at this index begin, in a layout without the locked items.
+// Where the items that take the place at this index begin, in a layout without the anchors.
 spec fn place_start(before: [Role], at: Int) -> Int {
   require 0 <= at <= before.size
 
@@ -66,7 +66,7 @@ proof fn every_item_has_a_place(was: [Role]) {
   claim has_places_for_all(was)
 
   prove every i in 0..was.size {
-    was[i] == :locked or any j in 0..was.size { takes_place_of(was, i, j) }
+    was[i] == :anchor or any j in 0..was.size { takes_place_of(was, i, j) }
   } by {
     if was[i] is :selected | :partner {
       opposite = layout.flipped(was[i])
@@ -99,7 +99,7 @@ proof fn trading_does_swap(
       }
     }
   } by {
-    // Leave out the locks, and cut at the later place. One item lands on each side of the cut.
+    // Leave out the anchors, and cut at the later place. One item lands on each side of the cut.
     prove layout.has_free_counts(slots, new_index[i], free, after)
     prove layout.has_free_counts(slots, new_index[j], free, after)
     lands_beside_cut(before, free, i, layout.free_index(slots, new_index[i]), earlier, later)
@@ -148,10 +148,10 @@ proof fn trades_join(
   }
 }
 
-// Between lists no position is locked, so the traded layout is the final one.
+// Between lists there are no anchors, so the traded layout is the final one.
 proof fn trading_lists_does_swap(before: [Role], after: [Role], new_index: [Int]) {
   require is_swap_layout(before, after), roles.is_matching(before, after, new_index)
-  require before.size == after.size, not before.has(:locked), not after.has(:locked)
+  require before.size == after.size, not before.has(:anchor), not after.has(:anchor)
   claim does_swap(before, new_index)
 
   trading_does_swap(before, before, after, after, new_index)
