@@ -1,16 +1,29 @@
 // Chooses the layout that each kind of move leads to.
 part of reorder
 
+fn is_out_of_range(size: Int, wanted: Move) -> Bool {
+  match wanted {
+    :drop(gap) => gap < 0 or gap > size
+    :to_index(index) => index < 0
+    :nudge_up | :nudge_down | :to_start | :to_end | :gather => false
+  }
+}
+
 fn layout_after(before: [Role], wanted: Move) -> List<Role> {
-  proved require has_gap(before.size, wanted) and before.has(:selected) and not before.has(:partner)
+  proved require is_in_range(before.size, wanted)
+    and before.has(:selected)
+    and not before.has(:partner)
   claim roles.same_counts(before, result) and roles.same_anchors(before, result)
   claim has_new_depths(before, wanted, result)
+  claim if result == before { changes_nothing(before, wanted) } by {
+    new_depths_do_move(before, wanted, before, range_list(0, before.size))
+  }
 
   layout.at_depths(before, depths_after(before, layout.depths(before), wanted))
 }
 
 fn depths_after(before: [Role], depths: [Int], wanted: Move) -> List<Int> {
-  proved require has_gap(before.size, wanted) and before.has(:selected)
+  proved require is_in_range(before.size, wanted) and before.has(:selected)
   proved require layout.are_depths(before, depths) and layout.fit(before, depths)
   claim layout.fit(before, result)
   claim every k in 0..depths.size { result[k] == depth_after(before, wanted, depths[k]) }
@@ -27,17 +40,17 @@ fn depths_after(before: [Role], depths: [Int], wanted: Move) -> List<Int> {
   }
 }
 
-// How many other items it takes to fill the list up to this index, which may be past the end.
-fn unlocked_before(before: [Role], index: Int) -> Int {
-  proved require index >= 0
+fn would_move_if_unlocked(before: [Role], wanted: Move) -> Bool {
+  proved require is_in_range(before.size, wanted)
+    and before.has(:selected)
+    and not before.has(:partner)
+  claim result != changes_nothing(without_locks(before), wanted)
 
-  above = before[..min(index, before.size)]
-  above.size - count(above, :anchor)
-}
-
-// A selection that has no room at the index goes to the end, so a lock there isn't in its way.
-fn would_start_on_lock(before: [Role], index: Int) -> Bool {
-  before.get(index) == :anchor and unlocked_before(before, index) <= count(before, :other)
+  unlocked = layout.unanchored(before)
+  after = layout_after(unlocked, wanted)
+  prove unlocked == without_locks(before)
+  proof same_layout_changes_nothing(unlocked, wanted, after, match_up(unlocked, after))
+  after != unlocked
 }
 
 // The layout after a transfer, for two lists that are joined at `old_split`.

@@ -9,10 +9,12 @@ pub module
 
 part reading
 part planning
+part to_index
 part pins
 part results
 part rules
 part proofs/moves
+part proofs/indexes
 part proofs/swaps
 part proofs/exchanges
 part proofs/pins
@@ -105,110 +107,37 @@ pub fn move<T: Copy>(
   wanted: Move,
 ) -> Outcome<Reordered<T>> {
   spec was = roles_by(answers(items, is_selected), answers(items, is_locked))
-  spec if_unlocked = roles_by(answers(items, is_selected), items.map(_ => false))
-  spec bad_gap = match wanted {
-    :drop(gap) => gap < 0 or gap > items.size
-    :to_index(index) => index < 0
-    else => false
-  }
-
-  spec on_lock = wanted is :to_index(index) and was.get(index) == :anchor and fits_at(was, index)
+  spec in_range = is_in_range(items.size, wanted)
   spec bad_selection = overlap(answers(items, is_selected), answers(items, is_locked))
 
   claim match result {
-    :moved(moved) => not bad_gap
-      and not bad_selection
-      and is_faithful(items, was, moved)
-      and does_move(was, wanted, moved.new_index)
-      and if wanted is :to_index(index) { lands_at(was, index, moved) }
-    :blocked(:no_such_gap) => bad_gap
-    :blocked(:selected_item_is_locked) => not bad_gap and bad_selection
-    :unchanged(:nothing_selected) => not bad_gap and not bad_selection and not was.has(:selected)
-    :unchanged(:already_there) | :blocked(:locks_in_the_way) => not bad_gap
-      and not bad_selection
-      and was.has(:selected)
-      and (on_lock or changes_nothing(was, wanted))
-    else => false
-  }
-
-  // The locks are only blamed if something would move without them. A move to an index also needs
-  // a lock at that very index, and room there.
-  claim if result is :blocked(:locks_in_the_way) {
-    not changes_nothing(if_unlocked, wanted) and (on_lock or wanted is not :to_index(_))
-  }
-
-  // A selection that's said to be at an index really starts there, unless it has no room.
-  claim if result is :unchanged(:already_there) {
-    if wanted is :to_index(index) {
-      not fits_at(was, index) or (was.get(index) == :selected and not was[..index].has(:selected))
-    } else {
-      changes_nothing(if_unlocked, wanted)
+    :blocked(:no_such_gap) => not in_range
+    :blocked(:selected_item_is_locked) => in_range and bad_selection
+    :unchanged(:nothing_selected) => in_range and not bad_selection and not was.has(:selected)
+    else => in_range and not bad_selection and was.has(:selected) and match wanted {
+      :to_index(index) => is_outcome_at_index(items, was, index, result)
+      else => is_outcome_of(items, was, wanted, result)
     }
   }
 
-  // A move to an index leaves the selection settled there, and doesn't move one that is.
-  claim if wanted is :to_index(index) and result is :moved(moved) {
-    not is_settled(was, index) and is_settled(reselected(was, moved.selection), index)
-  }
-
-  // It leaves as many items selected as it found, and none of them is locked.
-  claim if wanted is :to_index(_) and result is :moved(moved) {
-    roles.same_counts(was, reselected(was, moved.selection))
-      and every at in moved.selection { was.get(at) != :anchor }
-  }
-
-  if wanted is :drop(gap) and not (0 <= gap <= items.size) { return :blocked(:no_such_gap) }
-  if wanted is :to_index(index) and index < 0 { return :blocked(:no_such_gap) }
+  if is_out_of_range(items.size, wanted) { return :blocked(:no_such_gap) }
   before = read_roles(answers(items, is_selected), answers(items, is_locked))
     else return :blocked(:selected_item_is_locked)
   if not before.has(:selected) { return :unchanged(:nothing_selected) }
-
-  proof if wanted is :to_index(index) { room_tells_depth(before, index) }
-  if wanted is :to_index(index) and would_start_on_lock(before, index) {
-    proof lock_is_to_blame(before, if_unlocked, index)
-    return :blocked(:locks_in_the_way)
-  }
+  if wanted is :to_index(index) { return move_to_index(items, before, index) }
 
   after = layout_after(before, wanted)
   if after != before {
     moved = rearrange(items, before, after)
-
-    // Having the right depths puts each selected item on the right side of each other one.
     proof new_depths_do_move(before, wanted, after, moved.new_index)
-    proof if wanted is :to_index(index) {
-      new_depths_settle(before, index, after, match_up(after, before))
-      prove reselected(before, moved.selection) == after
-    }
-
-    proof if wanted is :to_index(index) and fits_at(before, index) {
-      new_depths_start_at(before, index, after, match_up(after, before), moved.selection)
-    }
-
     return :moved(moved)
   }
 
-  proof new_depths_do_move(before, wanted, after, range_list(0, items.size))
-
-  // A selection has reached its index even if locks split it, or keep it from the very end.
-  if wanted is :to_index(index) {
-    proof if fits_at(before, index) {
-      new_depths_start_at(
-        before,
-        index,
-        after,
-        match_up(after, before),
-        positions_of(after, :selected),
-      )
-    }
-
-    return :unchanged(:already_there)
+  if would_move_if_unlocked(before, wanted) {
+    :blocked(:locks_in_the_way)
+  } else {
+    :unchanged(:already_there)
   }
-
-  unlocked = layout.unanchored(before)
-  unhindered = layout_after(unlocked, wanted)
-  prove unlocked == if_unlocked
-  proof same_layout_changes_nothing(unlocked, wanted, unhindered, match_up(unlocked, unhindered))
-  if unhindered == unlocked { :unchanged(:already_there) } else { :blocked(:locks_in_the_way) }
 }
 
 // The selected items trade places with their partners in the same list, first with first, second

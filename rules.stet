@@ -93,9 +93,69 @@ spec fn does_move(was: [Role], wanted: Move, new_index: [Int]) -> Bool {
   }
 }
 
+// Leaving every item where it is gives what was asked for.
+spec fn changes_nothing(was: [Role], wanted: Move) -> Bool {
+  does_move(was, wanted, range_list(0, was.size))
+}
+
+spec fn without_locks(was: [Role]) -> [Role] {
+  roles_by(was.map(role => role == :selected), was.map(_ => false))
+}
+
+// A gap has to be in the list. An index may be past its end.
+spec fn is_in_range(size: Int, wanted: Move) -> Bool {
+  match wanted {
+    :drop(gap) => 0 <= gap <= size
+    :to_index(index) => index >= 0
+    else => true
+  }
+}
+
+// What a nudge, a move to an end, a gather or a drop promises, if some items are selected and none
+// of those is locked. The locks are blamed just if nothing moves, and something would without them.
+spec fn is_outcome_of<T>(
+  items: [T],
+  was: [Role],
+  wanted: Move,
+  outcome: Outcome<Reordered<T>>,
+) -> Bool {
+  match outcome {
+    :moved(moved) => is_faithful(items, was, moved) and does_move(was, wanted, moved.new_index)
+    :unchanged(:already_there) =>
+      changes_nothing(was, wanted) and changes_nothing(without_locks(was), wanted)
+    :blocked(:locks_in_the_way) =>
+      changes_nothing(was, wanted) and not changes_nothing(without_locks(was), wanted)
+    else => false
+  }
+}
+
+// What a move to an index promises for such a selection. The locks are blamed just if one has that
+// very index, and the selection has room there.
+spec fn is_outcome_at_index<T>(
+  items: [T],
+  was: [Role],
+  index: Int,
+  outcome: Outcome<Reordered<T>>,
+) -> Bool {
+  match outcome {
+    :moved(moved) => is_faithful(items, was, moved)
+      and does_move(was, :to_index(index), moved.new_index)
+      and lands_at(was, index, moved)
+      and settles_at(was, index, moved.selection)
+    :unchanged(:already_there) =>
+      changes_nothing(was, :to_index(index)) and (starts_at(was, index) or not fits_at(was, index))
+    :blocked(:locks_in_the_way) => was.get(index) == :anchor and fits_at(was, index)
+    else => false
+  }
+}
+
 // From this index to the end, there's an unlocked index for each selected item.
 spec fn fits_at(was: [Role], index: Int) -> Bool {
   0 <= index <= was.size and unlocked_count(was[index..]) >= was.count_of(:selected)
+}
+
+spec fn starts_at(was: [Role], index: Int) -> Bool {
+  was.get(index) == :selected and not was[..index].has(:selected)
 }
 
 // The first selected item is at exactly this index, or the selection had no room and is at the end.
@@ -121,9 +181,14 @@ spec fn reselected(was: [Role], selection: [Int]) -> [Role] {
   roles_by(range_list(0, was.size).map(at => selection.has(at)), was.map(role => role == :anchor))
 }
 
-// Leaving every item where it is gives what was asked for.
-spec fn changes_nothing(was: [Role], wanted: Move) -> Bool {
-  does_move(was, wanted, range_list(0, was.size))
+// The selection wasn't settled at the index, and now it is. It has as many items as before, and
+// none of them is locked. This is what a second call needs in order to find it already there.
+spec fn settles_at(was: [Role], index: Int, selection: [Int]) -> Bool {
+  now = reselected(was, selection)
+  not is_settled(was, index)
+    and is_settled(now, index)
+    and (every role: Role { now.count_of(role) == was.count_of(role) })
+    and every at in selection { was.get(at) != :anchor }
 }
 
 // Marks the items of a second selection as partners.
