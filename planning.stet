@@ -53,67 +53,96 @@ fn would_move_if_unlocked(before: [Role], wanted: Move) -> Bool {
   after != unlocked
 }
 
-// The layout after a transfer, for two lists that are joined at `old_split`.
-fn transferred(before: [Role], old_split: Int, leaving: Int, gap: Int) -> List<Role> {
-  proved require has_sides(before, old_split, :selected, :other) and not before.has(:anchor)
-  proved require leaving == before.count_of(:selected) and 0 <= gap <= before.size - old_split
-  claim crosses(before, old_split, result, old_split - leaving)
-  claim layout.is_block(result, old_split - leaving + gap, old_split + gap)
+// A move between lists is planned in the same way with or without pins, for two lists that are
+// joined at `old_split`. The items that aren't anchors are laid out first, and then flow around the
+// pins' slots. A plain move passes none for those, and skips that stage.
+//
+// A pinned move with nothing pinned gives the same answer, so the plain moves only keep a path of
+// their own for speed. On a million Ints, `transfer` takes about 20 ms and `transfer_pinned` 35 ms.
 
-  prove before.count_of(:partner) == 0 and before.count_of(:anchor) == 0
-  proof roles.counts_add_up(before)
-  prove depth_at(before, old_split) == old_split - leaving
-  layout.block(old_split - leaving + gap, leaving, before.size - old_split - gap)
-}
-
-// Trades each list's part of the layout by itself, so that no unselected item changes lists.
-fn traded_between(before: [Role], old_split: Int, selected: Int, partners: Int) -> List<Role> {
-  proved require has_sides(before, old_split, :selected, :partner) and not before.has(:anchor)
-  proved require selected == before.count_of(:selected) and selected > 0
-  proved require partners == before.count_of(:partner) and partners > 0
-  claim crosses(before, old_split, result, old_split - selected + partners)
-  claim layout.is_traded(before, selected, partners, result)
-  claim if selected == partners { layout.is_flipped(before, result) }
-
-  (ours, theirs) = (before[..old_split], before[old_split..])
-  prove ours.count_of(:partner) == 0 and ours.count_of(:anchor) == 0
-  prove theirs.count_of(:selected) == 0 and theirs.count_of(:anchor) == 0
-  prove ours.count_of(:selected) == selected and theirs.count_of(:partner) == partners
-  new_ours = layout.traded(ours, selected, partners)
-  new_theirs = layout.traded(theirs, selected, partners)
-  proof roles.counts_add_up(ours)
-  proof roles.counts_add_up(theirs)
-  proof roles.counts_add_up(new_ours)
-  proof roles.counts_add_up(new_theirs)
-  prove new_ours.size == old_split - selected + partners
-  prove every role in new_ours { role is :other | :partner }
-  prove every role in new_theirs { role is :other | :selected }
-
-  // An even swap flips each list's part, so it flips the whole.
-  prove if selected == partners { layout.is_flipped(ours, new_ours) }
-  prove if selected == partners { layout.is_flipped(theirs, new_theirs) }
-  proof trades_join(ours, theirs, selected, partners, new_ours, new_theirs)
-  new_ours + new_theirs
-}
-
-// The layout after a pinned transfer, whose pins go where `slots` has its anchors.
-fn transferred_around(before: [Role], old_split: Int, slots: [Role], gap: Int) -> List<Role> {
-  spec split = old_split - before.count_of(:selected)
+fn layout_after_transfer(
+  before: [Role],
+  old_split: Int,
+  leaving: Int,
+  gap: Int,
+  slots: [Role]?,
+) -> List<Role> {
+  spec split = old_split - leaving
+  spec anchors = slots else before
 
   proved require has_sides(before, old_split, :selected, :other)
-    and 0 <= gap <= before.size - old_split
-  proved require has_same_pins(before, old_split, slots, split)
-  claim crosses(before, old_split, result, split) and roles.same_anchors(slots, result)
+    and leaving == before.count_of(:selected)
+  proved require slots_suit(before, old_split, slots, split) and 0 <= gap <= before.size - old_split
+  claim crosses(before, old_split, result, split) and roles.same_anchors(anchors, result)
   claim has_new_depths(before, :drop(old_split + gap), result)
+  claim if slots is none { layout.is_block(result, split + gap, old_split + gap) }
 
-  depth = count(before[..old_split + gap], :other)
-  free = layout.block(depth, count(before, :selected), count(before, :other) - depth)
+  // The others on each side of the gap only have to be counted if there may be pins among them.
+  (above, below) = (before[..old_split + gap], before[old_split + gap..])
+  (depth, rest) = if slots is none {
+    (above.size - leaving, below.size)
+  } else {
+    (count(above, :other), count(below, :other))
+  }
+
   prove before.count_of(:partner) == 0
-    and free.count_of(:partner) == 0
-    and free.count_of(:anchor) == 0
   proof roles.counts_add_up(before)
-  after = layout.around_anchors(slots, free)
-  proof block_crosses(before, old_split, slots, free, after, split, depth)
-  proof block_has_one_depth(slots, free, after, depth, depth + before.count_of(:selected))
+  proof roles.counts_add_up(above)
+  proof sides_have_counts(before, old_split)
+  prove depth == above.count_of(:other) and depth + rest == before.count_of(:other)
+  free = layout.block(depth, leaving, rest)
+  prove free.count_of(:partner) == 0 and free.count_of(:anchor) == 0
+  proof block_has_counts(free, depth, depth + leaving, depth_at(before, old_split))
+
+  spec planned = free
+  after = around_slots(free, slots)
+  proof filling_crosses(before, old_split, anchors, planned, after, split)
+  proof block_has_one_depth(anchors, planned, after, depth, depth + leaving)
   after
+}
+
+fn layout_after_swap(
+  before: [Role],
+  old_split: Int,
+  selected: Int,
+  partners: Int,
+  slots: [Role]?,
+) -> List<Role> {
+  spec split = old_split - selected + partners
+  spec anchors = slots else before
+
+  proved require has_sides(before, old_split, :selected, :partner)
+    and slots_suit(before, old_split, slots, split)
+  proved require selected == before.count_of(:selected) and selected > 0
+  proved require partners == before.count_of(:partner) and partners > 0
+  claim crosses(before, old_split, result, split) and roles.same_anchors(anchors, result)
+  claim every new_index: [Int] {
+    if roles.is_matching(before, result, new_index) { does_swap(before, new_index) }
+  }
+
+  claim if slots is none and selected == partners { layout.is_flipped(before, result) }
+
+  free = layout.traded(before, selected, partners)
+  proof roles.counts_add_up(before)
+  proof roles.counts_add_up(free)
+  proof sides_have_counts(before, old_split)
+  prove layout.starts_with_trade(before[..old_split], selected, partners, free)
+
+  spec planned = free
+  after = around_slots(free, slots)
+  proof filling_crosses(before, old_split, anchors, planned, after, split)
+  prove every new_index: [Int] {
+    if roles.is_matching(before, after, new_index) { does_swap(before, new_index) }
+  } by {
+    trading_does_swap(before, anchors, planned, after, new_index)
+  }
+
+  after
+}
+
+fn around_slots(take free: List<Role>, slots: [Role]?) -> List<Role> {
+  proved require free.count_of(:anchor) == 0
+  proved require if slots is some(anchors) { free.size == anchors.size - anchors.count_of(:anchor) }
+
+  if slots is some(anchors) { layout.around_anchors(anchors, free) } else { free }
 }

@@ -235,7 +235,7 @@ pub fn transfer<T: Copy>(
   if leaving == 0 { return :unchanged(:nothing_selected) }
 
   staying = source.size - leaving
-  after = transferred(before, source.size, leaving, gap)
+  after = layout_after_transfer(before, source.size, leaving, gap, none)
   moved = exchange(source, target, before, after, staying)
   proof opens_the_gap(before, source.size, after, staying, gap, joined_mapping(moved))
   :moved(moved)
@@ -279,9 +279,8 @@ pub fn swap_between<T: Copy>(
   if selected == 0 and partners == 0 { return :unchanged(:nothing_selected) }
   if selected == 0 or partners == 0 { return :blocked(:nothing_to_swap_with) }
 
-  after = traded_between(before, source.size, selected, partners)
+  after = layout_after_swap(before, source.size, selected, partners, none)
   moved = exchange(source, target, before, after, source.size - selected + partners)
-  proof trading_lists_does_swap(before, after, joined_mapping(moved))
   proof if selected == partners { flipping_trades_places(before, after, joined_mapping(moved)) }
   :moved(moved)
 }
@@ -339,7 +338,7 @@ pub fn transfer_pinned<T: Copy>(
   }
 
   proof anchors_count_pins(before, holds)
-  after = transferred_around(before, source.size, slots, gap)
+  after = layout_after_transfer(before, source.size, leaving, gap, slots)
   moved = exchange(source, target, before, after, split)
   proof pins_reach_slots(before, holds, source.size, slots, after, split, joined_mapping(moved))
   proof new_depths_do_move(before, :drop(source.size + gap), after, joined_mapping(moved))
@@ -395,15 +394,10 @@ pub fn swap_between_pinned<T: Copy>(
     :no_room(pin) => return :blocked(:no_room_for_pin(pin))
   }
 
-  free = layout.traded(before, selected, partners)
   proof anchors_count_pins(before, holds)
-  proof roles.counts_add_up(before)
-  proof roles.counts_add_up(free)
-  after = layout.around_anchors(slots, free)
-  proof trading_crosses(before, source.size, slots, free, after, split)
+  after = layout_after_swap(before, source.size, selected, partners, slots)
   moved = exchange(source, target, before, after, split)
   proof pins_reach_slots(before, holds, source.size, slots, after, split, joined_mapping(moved))
-  proof trading_does_swap(before, slots, free, after, joined_mapping(moved))
   :moved(moved)
 }
 

@@ -112,47 +112,3 @@ proof fn free_index_grows(was: [Role], i: Int, j: Int) {
   require 0 <= i <= j <= was.size
   claim layout.free_index(was, i) <= layout.free_index(was, j)
 }
-
-// Trading each of two lists by itself gives the same layout as trading them joined end to end.
-proof fn trades_join(
-  ours: [Role],
-  theirs: [Role],
-  selected: Int,
-  partners: Int,
-  new_ours: [Role],
-  new_theirs: [Role],
-) {
-  require selected > 0, ours.count_of(:partner) == 0, partners > 0, theirs.count_of(:selected) == 0
-  require layout.is_traded(ours, selected, partners, new_ours)
-  require layout.has_traded_counts(ours, selected, partners, new_ours)
-  require layout.is_traded(theirs, selected, partners, new_theirs)
-  claim layout.is_traded(ours + theirs, selected, partners, new_ours + new_theirs)
-
-  roles.counts_add_up(new_ours)
-  prove every at in 0..=ours.size + theirs.size {
-    layout.starts_with_trade((ours + theirs)[..at], selected, partners, new_ours + new_theirs)
-  } by {
-    if at <= ours.size {
-      prove (ours + theirs)[..at] == ours[..at]
-      prove layout.starts_with_trade(ours[..at], selected, partners, new_ours)
-      end = layout.traded_size(ours[..at], selected, partners)
-      prove (new_ours + new_theirs)[..end] == new_ours[..end]
-    } else {
-      rest = theirs[..at - ours.size]
-      prove (ours + theirs)[..at] == ours + rest
-      prove layout.starts_with_trade(rest, selected, partners, new_theirs)
-      prove rest.count_of(:selected) == 0
-      end = layout.traded_size(rest, selected, partners)
-      prove (new_ours + new_theirs)[..new_ours.size + end] == new_ours + new_theirs[..end]
-    }
-  }
-}
-
-// Between lists there are no anchors, so the traded layout is the final one.
-proof fn trading_lists_does_swap(before: [Role], after: [Role], new_index: [Int]) {
-  require is_swap_layout(before, after), roles.is_matching(before, after, new_index)
-  require before.size == after.size, not before.has(:anchor), not after.has(:anchor)
-  claim does_swap(before, new_index)
-
-  trading_does_swap(before, before, after, after, new_index)
-}
