@@ -1,6 +1,7 @@
 // A generic function is proved for the types and closures that the package gives it, and this file
-// gives it the most general ones. Each test looks its answer up by position in a list that may hold
-// anything, so it stands for any test that a caller could write. Users can't import this file.
+// gives it the most general ones. Each closure looks its answer up by position in a list that may
+// hold anything, so it stands for any closure that a caller could write. Users can't import this
+// file.
 import ./reorder { Exchanged, Hold, Move, Outcome, PinnedBlocked, Place, Reordered }
 
 // This holds the whole package to what a caller with the same line needs. It isn't in reorder.stet,
@@ -9,36 +10,23 @@ must not panic
 
 fn says(answers: [Bool], at: Int) -> Bool { answers.get(at) == true }
 
-// A test may count on being given an item with its own position, as `(at, _) => flags[at]` does.
-// These three panic if they aren't, so the claims that nothing panics rule that out as well.
-fn says_of_item(answers: [Bool], items: [Int], at: Int, item: Int) -> Bool {
+fn hold_at(holds: Map<Place, Hold>, place: Place) -> Hold { holds.get(place) else :unlocked }
+
+// A closure may count on being given an item with its own position, as `(at, _) => flags[at]` does.
+// These two panic if it isn't, so the claims that nothing panics rule that out as well.
+fn own_index(items: [Int], at: Int, item: Int) -> Int {
   require items.get(at) == item
 
-  says(answers, at)
+  at
 }
 
-fn has_item(places: [Place], source: [Int], target: [Int], place: Place, item: Int) -> Bool {
+fn own_place(source: [Int], target: [Int], place: Place, item: Int) -> Place {
   require match place {
     :source(at) => source.get(at) == item
     :target(at) => target.get(at) == item
   }
 
-  places.has(place)
-}
-
-fn hold_of_item(
-  holds: Map<Place, Hold>,
-  source: [Int],
-  target: [Int],
-  place: Place,
-  item: Int,
-) -> Hold {
-  require match place {
-    :source(at) => source.get(at) == item
-    :target(at) => target.get(at) == item
-  }
-
-  holds.get(place) else :unlocked
+  place
 }
 
 pub fn move(
@@ -52,8 +40,8 @@ pub fn move(
 
   reorder.move(
     items,
-    (at, item) => says_of_item(selected, items, at, item),
-    (at, item) => says_of_item(locked, items, at, item),
+    (at, item) => says(selected, own_index(items, at, item)),
+    (at, item) => says(locked, own_index(items, at, item)),
     wanted,
   )
 }
@@ -69,9 +57,9 @@ pub fn swap_within(
 
   reorder.swap_within(
     items,
-    (at, item) => says_of_item(selected, items, at, item),
-    (at, item) => says_of_item(partners, items, at, item),
-    (at, item) => says_of_item(locked, items, at, item),
+    (at, item) => says(selected, own_index(items, at, item)),
+    (at, item) => says(partners, own_index(items, at, item)),
+    (at, item) => says(locked, own_index(items, at, item)),
   )
 }
 
@@ -87,8 +75,8 @@ pub fn transfer(
 
   reorder.transfer(
     source,
-    (at, item) => says_of_item(selected, source, at, item),
-    (at, item) => says_of_item(locked, source, at, item),
+    (at, item) => says(selected, own_index(source, at, item)),
+    (at, item) => says(locked, own_index(source, at, item)),
     target,
     gap,
   )
@@ -106,8 +94,8 @@ pub fn swap_between(
   reorder.swap_between(
     source,
     target,
-    (place, item) => has_item(selected, source, target, place, item),
-    (place, item) => has_item(locked, source, target, place, item),
+    (place, item) => selected.has(own_place(source, target, place, item)),
+    (place, item) => locked.has(own_place(source, target, place, item)),
   )
 }
 
@@ -123,8 +111,8 @@ pub fn transfer_pinned(
 
   reorder.transfer_pinned(
     source,
-    (at, item) => says_of_item(selected, source, at, item),
-    (place, item) => hold_of_item(holds, source, target, place, item),
+    (at, item) => says(selected, own_index(source, at, item)),
+    (place, item) => hold_at(holds, own_place(source, target, place, item)),
     target,
     gap,
   )
@@ -142,42 +130,61 @@ pub fn swap_between_pinned(
   reorder.swap_between_pinned(
     source,
     target,
-    (place, item) => has_item(selected, source, target, place, item),
-    (place, item) => hold_of_item(holds, source, target, place, item),
+    (place, item) => selected.has(own_place(source, target, place, item)),
+    (place, item) => hold_at(holds, own_place(source, target, place, item)),
   )
 }
 
-// No test is asked about an item twice. Each function below watches one position, which may be any,
-// and returns the most times that one test was asked about it. The invariants hold because a test
-// is asked in ascending order, so the watched position can only have come up once it's been passed.
+// No closure is asked about an item twice. Each function below watches one place, which may be any,
+// and returns the most times that one closure was asked about it. A single list is the source.
+
+// Counts the questions that one closure is asked.
+type Tally { watched: Place, questions: Int = 0, times: Int = 0 }
+
+// This is inline so that its sums are proved at each call, where a list's size limits them.
+inline fn Tally.answer<Answer: Plain>(edit self, place: Place, answer: Answer) -> Answer {
+  @questions += 1
+  @times += Int(place == @watched)
+  answer
+}
+
+// A closure is asked in ascending order, with the source first, so the watched place can only have
+// come up once its turn has passed. Each closure has to repeat this as its own invariant, since
+// that's the only way to tell the prover about the loop that calls it.
+spec fn Tally.is_in_turn(self, source_size: Int) -> Bool {
+  turn = match @watched {
+    :source(at) => at
+    :target(at) => source_size + at
+  }
+
+  @times <= Int(turn < @questions)
+}
 
 pub fn times_asked_by_move(
   items: [Int],
   selected: [Bool],
   locked: [Bool],
   wanted: Move,
-  watched: Int,
+  watched: Place,
 ) -> Int {
   claim result <= 1
 
-  var asked_selected = 0, asked_locked = 0
+  var of_selected = Tally { watched }, of_locked = Tally { watched }
   _ = reorder.move(
     items,
     (at, _) => {
-      invariant asked_selected <= Int(watched < at)
+      invariant of_selected.is_in_turn(items.size)
 
-      asked_selected += Int(at == watched)
-      says(selected, at)
+      of_selected.answer(:source(at), says(selected, at))
     },
     (at, _) => {
-      invariant asked_locked <= Int(watched < at)
+      invariant of_locked.is_in_turn(items.size)
 
-      asked_locked += Int(at == watched)
-      says(locked, at)
+      of_locked.answer(:source(at), says(locked, at))
     },
     wanted,
   )
-  max(asked_selected, asked_locked)
+  max(of_selected.times, of_locked.times)
 }
 
 pub fn times_asked_by_swap_within(
@@ -185,33 +192,32 @@ pub fn times_asked_by_swap_within(
   selected: [Bool],
   partners: [Bool],
   locked: [Bool],
-  watched: Int,
+  watched: Place,
 ) -> Int {
   claim result <= 1
 
-  var asked_selected = 0, asked_partners = 0, asked_locked = 0
+  var of_selected = Tally { watched }
+  var of_partners = Tally { watched }
+  var of_locked = Tally { watched }
   _ = reorder.swap_within(
     items,
     (at, _) => {
-      invariant asked_selected <= Int(watched < at)
+      invariant of_selected.is_in_turn(items.size)
 
-      asked_selected += Int(at == watched)
-      says(selected, at)
+      of_selected.answer(:source(at), says(selected, at))
     },
     (at, _) => {
-      invariant asked_partners <= Int(watched < at)
+      invariant of_partners.is_in_turn(items.size)
 
-      asked_partners += Int(at == watched)
-      says(partners, at)
+      of_partners.answer(:source(at), says(partners, at))
     },
     (at, _) => {
-      invariant asked_locked <= Int(watched < at)
+      invariant of_locked.is_in_turn(items.size)
 
-      asked_locked += Int(at == watched)
-      says(locked, at)
+      of_locked.answer(:source(at), says(locked, at))
     },
   )
-  max(asked_selected, max(asked_partners, asked_locked))
+  max(of_selected.times, max(of_partners.times, of_locked.times))
 }
 
 pub fn times_asked_by_transfer(
@@ -220,40 +226,29 @@ pub fn times_asked_by_transfer(
   locked: [Bool],
   target: [Int],
   gap: Int,
-  watched: Int,
+  watched: Place,
 ) -> Int {
   claim result <= 1
 
-  var asked_selected = 0, asked_locked = 0
+  var of_selected = Tally { watched }, of_locked = Tally { watched }
   _ = reorder.transfer(
     source,
     (at, _) => {
-      invariant asked_selected <= Int(watched < at)
+      invariant of_selected.is_in_turn(source.size)
 
-      asked_selected += Int(at == watched)
-      says(selected, at)
+      of_selected.answer(:source(at), says(selected, at))
     },
     (at, _) => {
-      invariant asked_locked <= Int(watched < at)
+      invariant of_locked.is_in_turn(source.size)
 
-      asked_locked += Int(at == watched)
-      says(locked, at)
+      of_locked.answer(:source(at), says(locked, at))
     },
     target,
     gap,
   )
-  max(asked_selected, asked_locked)
+  max(of_selected.times, of_locked.times)
 }
 
-// How many items a test is asked about before the one at this place.
-spec fn turn_of(place: Place, source_size: Int) -> Int {
-  match place {
-    :source(at) => at
-    :target(at) => source_size + at
-  }
-}
-
-// An invariant can't name a parameter that's a Place, so these count the calls instead.
 pub fn times_asked_by_swap_between(
   source: [Int],
   target: [Int],
@@ -263,29 +258,22 @@ pub fn times_asked_by_swap_between(
 ) -> Int {
   claim result <= 1
 
-  spec turn = turn_of(watched, source.size)
-
-  var selected_calls = 0, locked_calls = 0
-  var asked_selected = 0, asked_locked = 0
+  var of_selected = Tally { watched }, of_locked = Tally { watched }
   _ = reorder.swap_between(
     source,
     target,
     (place, _) => {
-      invariant asked_selected <= Int(turn < selected_calls)
+      invariant of_selected.is_in_turn(source.size)
 
-      selected_calls += 1
-      asked_selected += Int(place == watched)
-      selected.has(place)
+      of_selected.answer(place, selected.has(place))
     },
     (place, _) => {
-      invariant asked_locked <= Int(turn < locked_calls)
+      invariant of_locked.is_in_turn(source.size)
 
-      locked_calls += 1
-      asked_locked += Int(place == watched)
-      locked.has(place)
+      of_locked.answer(place, locked.has(place))
     },
   )
-  max(asked_selected, asked_locked)
+  max(of_selected.times, of_locked.times)
 }
 
 pub fn times_asked_by_transfer_pinned(
@@ -298,29 +286,23 @@ pub fn times_asked_by_transfer_pinned(
 ) -> Int {
   claim result <= 1
 
-  spec turn = turn_of(watched, source.size)
-
-  var hold_calls = 0
-  var asked_selected = 0, asked_hold = 0
+  var of_selected = Tally { watched }, of_holds = Tally { watched }
   _ = reorder.transfer_pinned(
     source,
     (at, _) => {
-      invariant asked_selected <= Int(turn < at)
+      invariant of_selected.is_in_turn(source.size)
 
-      asked_selected += Int(watched == :source(at))
-      says(selected, at)
+      of_selected.answer(:source(at), says(selected, at))
     },
     (place, _) => {
-      invariant asked_hold <= Int(turn < hold_calls)
+      invariant of_holds.is_in_turn(source.size)
 
-      hold_calls += 1
-      asked_hold += Int(place == watched)
-      holds.get(place) else :unlocked
+      of_holds.answer(place, hold_at(holds, place))
     },
     target,
     gap,
   )
-  max(asked_selected, asked_hold)
+  max(of_selected.times, of_holds.times)
 }
 
 pub fn times_asked_by_swap_between_pinned(
@@ -332,27 +314,20 @@ pub fn times_asked_by_swap_between_pinned(
 ) -> Int {
   claim result <= 1
 
-  spec turn = turn_of(watched, source.size)
-
-  var selected_calls = 0, hold_calls = 0
-  var asked_selected = 0, asked_hold = 0
+  var of_selected = Tally { watched }, of_holds = Tally { watched }
   _ = reorder.swap_between_pinned(
     source,
     target,
     (place, _) => {
-      invariant asked_selected <= Int(turn < selected_calls)
+      invariant of_selected.is_in_turn(source.size)
 
-      selected_calls += 1
-      asked_selected += Int(place == watched)
-      selected.has(place)
+      of_selected.answer(place, selected.has(place))
     },
     (place, _) => {
-      invariant asked_hold <= Int(turn < hold_calls)
+      invariant of_holds.is_in_turn(source.size)
 
-      hold_calls += 1
-      asked_hold += Int(place == watched)
-      holds.get(place) else :unlocked
+      of_holds.answer(place, hold_at(holds, place))
     },
   )
-  max(asked_selected, asked_hold)
+  max(of_selected.times, of_holds.times)
 }
