@@ -30,8 +30,8 @@ proof fn only_selections_cross(
     ((at < old_split) == (new_index[at] < split)) == (before[at] is :other | :anchor)
   } by {
     if before[at] is :other | :anchor {
-      rank_tells_side(before, at, old_split)
-      rank_tells_side(after, new_index[at], split)
+      roles.rank_tells_side(before, at, old_split)
+      roles.rank_tells_side(after, new_index[at], split)
     }
   }
 }

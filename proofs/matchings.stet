@@ -15,6 +15,13 @@ pub proof fn counts_grow(roles: [Role], role: Role, i: Int, j: Int) {
   claim if i < j and roles[i] == role { roles[..i].count_of(role) < roles[..j].count_of(role) }
 }
 
+// An item's rank is the number of its role that come before it. That tells which side of a cut it's
+// on.
+pub proof fn rank_tells_side(roles: [Role], at: Int, cut: Int) {
+  require 0 <= at < roles.size, 0 <= cut <= roles.size
+  claim (at < cut) == (roles[..at].count_of(roles[at]) < roles[..cut].count_of(roles[at]))
+}
+
 // Items with the same role keep their order, and no two items get the same position.
 pub proof fn matching_keeps_order(from: [Role], to: [Role], matches: [Int]) {
   require is_matching(from, to, matches)

@@ -33,11 +33,6 @@ spec fn has_new_depths(before: [Role], wanted: Move, after: [Role]) -> Bool {
   }
 }
 
-proof fn depth_tells_side(was: [Role], other: Int, gap: Int) {
-  require 0 <= other < was.size, was[other] == :other, 0 <= gap <= was.size
-  claim (other < gap) == (depth_at(was, other) < depth_at(was, gap))
-}
-
 proof fn depth_tells_between(was: [Role], from: Int, to: Int) {
   require 0 <= from <= to <= was.size
   claim (any at in from..to { was.get(at) == :other }) == (depth_at(was, from) < depth_at(was, to))
@@ -49,7 +44,7 @@ proof fn depth_tells_order(was: [Role], wanted: Move, other: Int, selected: Int)
   claim belongs_before(was, wanted, other, selected)
     == (depth_at(was, other) < depth_after(was, wanted, depth_at(was, selected)))
 
-  depth_tells_side(was, other, was.size)
+  roles.rank_tells_side(was, other, was.size)
   depth_tells_between(was, min(other, selected) + 1, max(other, selected))
 }
 
@@ -65,7 +60,7 @@ proof fn new_depths_do_move(before: [Role], wanted: Move, after: [Role], new_ind
     }
   } by {
     depth_tells_order(before, wanted, other, selected)
-    depth_tells_side(after, new_index[other], new_index[selected])
+    roles.rank_tells_side(after, new_index[other], new_index[selected])
   }
 }
 

@@ -42,14 +42,9 @@ proof fn lands_beside_cut(before: [Role], free: [Role], item: Int, to: Int, plac
   claim (to < place_start(before, cut)) == (place < cut)
 
   (role, start) = (before[item], place_start(before, cut))
-  rank_tells_side(before, item, before.size)
-  rank_tells_side(before, place, cut)
-  rank_tells_side(free, to, start)
-}
-
-proof fn rank_tells_side(was: [Role], at: Int, cut: Int) {
-  require 0 <= at < was.size, 0 <= cut <= was.size
-  claim (at < cut) == (was[..at].count_of(was[at]) < was[..cut].count_of(was[at]))
+  roles.rank_tells_side(before, item, before.size)
+  roles.rank_tells_side(before, place, cut)
+  roles.rank_tells_side(free, to, start)
 }
 
 // The index of the item that has this role, and has `rank` more of that role before it.
