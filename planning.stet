@@ -48,7 +48,6 @@ fn would_move_if_unlocked(before: [Role], wanted: Move) -> Bool {
 
   unlocked = layout.unanchored(before)
   after = layout_after(unlocked, wanted)
-  prove unlocked == without_locks(before)
   proof same_layout_changes_nothing(unlocked, wanted, after, match_up(unlocked, after))
   after != unlocked
 }
@@ -87,7 +86,6 @@ fn layout_after_transfer(
 
   prove before.count_of(:partner) == 0
   proof roles.counts_add_up(before)
-  proof roles.counts_add_up(above)
   proof sides_have_counts(before, old_split)
   prove depth == above.count_of(:other) and depth + rest == before.count_of(:other)
   free = layout.block(depth, leaving, rest)

@@ -440,7 +440,6 @@ pub proof fn asking_again_is_already_there(
       answers(moved.items, (at, _) => moved.selection.has(at)),
       answers(moved.items, (at, _) => locked.get(at) == true),
     )
-    prove reselected(was, moved.selection).get(index) != :anchor or not fits_at(was, index)
   }
 }
 

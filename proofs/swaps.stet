@@ -96,7 +96,7 @@ proof fn trading_does_swap(
   } by {
     // Leave out the anchors, and cut at the later place. One item lands on each side of the cut.
     prove layout.has_free_counts(slots, new_index[i], free, after)
-    prove layout.has_free_counts(slots, new_index[j], free, after)
+      and layout.has_free_counts(slots, new_index[j], free, after)
     lands_beside_cut(before, free, i, layout.free_index(slots, new_index[i]), earlier, later)
     lands_beside_cut(before, free, j, layout.free_index(slots, new_index[j]), later, later)
     if new_index[j] <= new_index[i] { free_index_grows(slots, new_index[j], new_index[i]) }
