@@ -1,25 +1,25 @@
-// Runs the caller's tests, and turns their answers into roles.
+// Calls the caller's closures, and turns their answers into roles.
 part of reorder
 
-fn answers<T>(items: [T], test: fn(Int, T) -> Bool) -> List<Bool> {
+fn answers<T>(items: [T], ask: fn(Int, T) -> Bool) -> List<Bool> {
   claim result.size == items.size
-  claim every at in 0..items.size { result[at] == test(at, items[at]) }
+  claim every at in 0..items.size { result[at] == ask(at, items[at]) }
 
-  List.filled_by(items.size, at => test(at, items[at]))
+  List.filled_by(items.size, at => ask(at, items[at]))
 }
 
 // The answers for the source, followed by those for the target.
 fn joined_answers<T, Answer: Plain + Equal>(
   source: [T],
   target: [T],
-  test: fn(Place, T) -> Answer,
+  ask: fn(Place, T) -> Answer,
 ) -> List<Answer> {
   claim result.size == source.size + target.size
-  claim every at in 0..source.size { result[at] == test(:source(at), source[at]) }
-  claim every at in 0..target.size { result[source.size + at] == test(:target(at), target[at]) }
+  claim every at in 0..source.size { result[at] == ask(:source(at), source[at]) }
+  claim every at in 0..target.size { result[source.size + at] == ask(:target(at), target[at]) }
 
-  List.filled_by(source.size, at => test(:source(at), source[at]))
-    + List.filled_by(target.size, at => test(:target(at), target[at]))
+  List.filled_by(source.size, at => ask(:source(at), source[at]))
+    + List.filled_by(target.size, at => ask(:target(at), target[at]))
 }
 
 // The roles in a move within a list. Returns none if an item is both selected and locked.

@@ -1,9 +1,9 @@
 // Moves scattered selections within or between lists, working around locked items, and says where
 // everything went.
 //
-// Each function takes its tests as closures, which get an item's position and the item. A test is
-// asked about each item at most once. The lists that are passed in are never changed, and a call
-// takes time in proportion to their size.
+// Each function asks about the items through closures, which get an item's position and the item. A
+// closure is asked about each item at most once. The lists that are passed in are never changed,
+// and a call takes time in proportion to their size.
 
 pub module
 

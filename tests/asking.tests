@@ -1,12 +1,12 @@
-// A caller's test may be slow or have side effects, so it's asked about each item at most once,
+// A caller's closure may be slow or have side effects, so it's asked about each item at most once,
 // whatever the outcome. It also has to be given each item along with that item's own position.
-// The claims about results leave out tests that have side effects, so each outcome is also compared
-// with the one for pure tests.
+// The claims about results leave out closures that have side effects, so each outcome is also
+// compared with the one for pure ones.
 import reorder { Place }
 import ./calls
 import ./items { Item, Kind, Movable, all_moves, items_of, made_movable, small_lists }
 
-// The questions that one test was asked. A position is counted through both lists, like an id.
+// The questions that one closure was asked. A position is counted through both lists, like an id.
 type Questions { positions: List<Int> = [] }
 
 fn Questions.answer<Answer: Plain>(edit self, at: Int, item: Item, answer: Answer) -> Answer {
@@ -55,7 +55,7 @@ fn check_transfers(source_kinds: [Kind], target_kinds: [Kind]) {
     )
     expect outcome == calls.transfer(source, target, gap)
 
-    // These tests are only about the source.
+    // These closures are only about the source.
     expect (selected.positions + locked.positions).all(at => at < source.size)
   }
 }
